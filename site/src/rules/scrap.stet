@@ -1,0 +1,52 @@
+// A scrap is something that the wind carries, which shows for a moment during the look.
+import ./ground
+import ./vector { Vector }
+import ./wind { Wind }
+
+pub const look_seconds = 7.0
+
+// A scrap's track has a point for each tick.
+const tick_seconds = 0.05
+
+pub table Kind | half_ticks: Int {
+  dust         | 7
+  straw        | 9
+  hat          | 15
+}
+
+pub fn Kind.seconds(self) -> F64 { F64(2 * @half_ticks) * tick_seconds }
+
+// It shows from `appears` seconds into the look, for as long as its kind does.
+pub data Scrap { kind: Kind, appears: F64, track: List<Vector> }
+
+// A scrap that the wind carries through `place`, halfway through the time that it shows.
+pub fn Scrap.through(place: Vector, wind: Wind, kind: Kind, appears: F64) -> Scrap {
+  var track: List<Vector> = [place], at = place
+  for _ in 0..kind.half_ticks {
+    at = wind.carry(at, -tick_seconds)
+    track.insert(0, at)
+  }
+
+  at = place
+  for _ in 0..kind.half_ticks {
+    at = wind.carry(at, tick_seconds)
+    track.push(at)
+  }
+
+  Scrap { kind, appears, track }
+}
+
+// How far it is through its showing at this time in the look. It shows between 0 and 1.
+pub fn Scrap.progress(self, seconds: F64) -> F64 { (seconds - @appears) / @kind.seconds() }
+
+pub fn Scrap.place_at(self, progress: F64) -> Vector {
+  position = progress.clamp(0.0, 1.0) * F64(@track.size - 1)
+  tick = position.floor().to_int_clamped(0, @track.size - 2)
+  @track[tick] + (@track[tick + 1] - @track[tick]) * (position - F64(tick))
+}
+
+// Whether all of its showing is inside the fence and within the look.
+pub fn Scrap.is_seen_whole(self) -> Bool {
+  0.0 <= @appears <= look_seconds - @kind.seconds()
+    and @track.all(place => ground.holds(place, margin: 25.0))
+}
