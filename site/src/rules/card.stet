@@ -1,0 +1,53 @@
+// A card is the marking of one round.
+import json { Json }
+import ./pairing { Pairing }
+import ./pin { Pin, full_points }
+import ./survey { Eye }
+
+// A pin, with the whirl that it claims if it isn't a stray.
+pub data Mark is Json { pin: Pin, hit: Hit?, points: Int }
+pub data Hit is Json { whirl: Int, decimeters: Int, is_spin_right: Bool }
+
+pub data Card is Json { whirls: Int, marks: List<Mark>, points: Int }
+
+pub fn mark(pins: [Pin], eyes: [Eye]) -> Card {
+  spec claimed = result.marks.map(it => it.hit?.whirl)
+  claim result.whirls == eyes.size and pairing.is_allowed(claimed, pins, eyes)
+  claim every i, it in result.marks {
+    identical(it.pin, pins[i]) and it.points == pairing.worth(pins[i], claimed[i], eyes)
+  }
+  claim result.points == pairing.total(claimed, pins, eyes) + calm_bonus(pins.size, eyes.size)
+  claim every other: Pairing {
+    if pairing.is_allowed(other, pins, eyes) {
+      pairing.total(other, pins, eyes) <= pairing.total(claimed, pins, eyes)
+    }
+  }
+
+  best = pairing.best(pins, eyes)
+  marks = List.filled_by(pins.size, i => mark_pin(pins[i], best.pairing[i], eyes))
+  Card { whirls: eyes.size, marks, points: best.points + calm_bonus(pins.size, eyes.size) }
+}
+
+fn mark_pin(pin: Pin, choice: Int?, eyes: [Eye]) -> Mark {
+  hit = choice.map(whirl => Hit {
+    whirl,
+    decimeters: pin.decimeters_from(eyes[whirl]),
+    is_spin_right: pin.spin == eyes[whirl].spin,
+  })
+
+  Mark { pin, hit, points: pairing.worth(pin, choice, eyes) }
+}
+
+// Leaving a yard empty when nothing spins in it is worth as much as a whirl.
+fn calm_bonus(pins: Int, whirls: Int) -> Int {
+  if pins == 0 and whirls == 0 { full_points } else { 0 }
+}
+
+pub fn Card.possible_points(self) -> Int { full_points * max(@whirls, 1) }
+
+pub fn Card.is_claimed(self, whirl: Int) -> Bool { @marks.any(it => it.hit?.whirl == whirl) }
+
+// A yard is read if every whirl has a pin with the right spin, and there's no other pin.
+pub fn Card.is_read(self) -> Bool {
+  @marks.size == @whirls and @marks.all(it => it.hit?.is_spin_right == true)
+}
