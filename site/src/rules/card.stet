@@ -16,6 +16,7 @@ pub fn mark(pins: [Pin], eyes: [Eye]) -> Card {
   claim every i, it in result.marks {
     identical(it.pin, pins[i]) and it.points == pairing.worth(pins[i], claimed[i], eyes)
   }
+
   claim result.points == pairing.total(claimed, pins, eyes) + calm_bonus(pins.size, eyes.size)
   claim every other: Pairing {
     if pairing.is_allowed(other, pins, eyes) {

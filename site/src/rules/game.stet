@@ -1,0 +1,102 @@
+// A player's way through a course. Each change is refused unless it's the time for it, so a button
+// that's pressed twice or a gesture that ends late can't do any harm.
+import json { Json }
+import ./card { Card }
+import ./course { Number, Round, rounds }
+import ./ground
+import ./pin { Pin }
+import ./survey { Eye }
+import ./vector { Vector }
+
+// There are more pins than whirls, so the number of pins is no hint.
+pub const most_pins = 5
+pub const looks_per_yard = 3
+
+const pin_margin = 30.0
+
+pub type Stage = guessing | revealed | finished
+pub Stage is Json
+
+pub type Game {
+  pub readonly number: Number,
+  pub readonly round: Round = 0,
+  pub readonly stage: Stage = :guessing,
+  pub readonly looks_left: Int = looks_per_yard,
+  pub readonly pins: List<Pin> = [],
+  pub readonly cards: List<Card> = [],
+}
+  claim @pins.size <= most_pins and 0 <= @looks_left <= looks_per_yard
+  // Each yard is marked exactly once, and none is skipped.
+  claim @cards.size == if @stage == :guessing { @round } else { @round + 1 }
+  claim if @stage == :finished { @cards.size == rounds }
+
+pub Game is Json
+
+pub fn Game.new(number: Number) -> Game { Game { number } }
+
+// Returns false if there's no look to take.
+pub fn Game.take_look(edit self) -> Bool {
+  claim result == (@stage == :guessing and old @looks_left > 0)
+  claim identical(self, Game { ..old self, looks_left: @looks_left })
+  claim @looks_left == old @looks_left - (if result { 1 } else { 0 })
+
+  if @stage != :guessing or @looks_left == 0 { return false }
+  @looks_left -= 1
+  true
+}
+
+pub type PinChange = add(Pin) | move(Int, Vector) | flip(Int) | remove(Int)
+
+// Returns false if the change is refused.
+pub fn Game.change_pins(edit self, change: PinChange) -> Bool {
+  // Nobody can change their answer once they've seen the wind.
+  claim if old @stage != :guessing { not result }
+  claim if not result { identical(self, old self) }
+  claim identical(self, Game { ..old self, pins: @pins })
+
+  if @stage != :guessing { return false }
+  match change {
+    :add(pin) if @pins.size < most_pins => @pins.push(Pin { ..pin, place: in_yard(pin.place) })
+    :move(i, place) if 0 <= i < @pins.size => @pins[i].place = in_yard(place)
+    :flip(i) if 0 <= i < @pins.size => @pins[i].spin = @pins[i].spin.reversed()
+    :remove(i) if 0 <= i < @pins.size => _ = @pins.remove(i)
+    else => return false
+  }
+
+  true
+}
+
+pub fn in_yard(place: Vector) -> Vector { ground.nearest_inside(place, pin_margin) }
+
+pub fn Game.reveal(edit self, eyes: [Eye]) {
+  claim if old @stage == :guessing {
+    identical(@cards, old @cards + [card.mark(old @pins, eyes)])
+  } else {
+    identical(self, old self)
+  }
+
+  if @stage != :guessing { return }
+  @cards.push(card.mark(@pins, eyes))
+  @stage = :revealed
+}
+
+pub fn Game.go_on(edit self) {
+  claim identical(@cards, old @cards)
+
+  if @stage != :revealed { return }
+  if Round.of(@round + 1) is some(round) {
+    self = Game { number: @number, round, cards: @cards }
+  } else {
+    @stage = :finished
+  }
+}
+
+pub fn Game.points(self) -> Int { @cards.sum(it => it.points) }
+pub fn Game.possible_points(self) -> Int { @cards.sum(it => it.possible_points()) }
+
+// The least evidence from which the player has read a yard. A yard where nothing spins doesn't
+// count, since anyone who placed no pins would read that.
+pub fn Game.fewest_scraps(self) -> Int? {
+  round = try @cards.find_last_where(it => it.is_read() and it.whirls > 0)
+  course.scraps_in(round)
+}
