@@ -1,0 +1,74 @@
+// Straw, dust and the hat, as they show during a look.
+import browser
+import math { pi, tau }
+import ../rules/scrap { Scrap }
+import ../rules/vector { Vector }
+import ./brush { Brush, xy }
+
+const shadow = "rgb(20 10 4 / 0.35)"
+const shadow_offset = xy(4.0, 6.0)
+
+// How much of its track a scrap drags behind it, which lets the eye see a curve.
+const tail_share = 0.55
+
+pub fn paint(brush: Brush, scraps: [Scrap], seconds: F64) {
+  for each_scrap in scraps {
+    progress = each_scrap.progress(seconds)
+    if not (0.0 < progress < 1.0) { continue }
+    brush.faded(2.2 * (pi * progress).sin(), () => paint_one(brush, each_scrap, progress))
+  }
+}
+
+fn paint_one(brush: Brush, shown: Scrap, progress: F64) {
+  paint_tail(brush, shown, progress)
+  place = shown.place_at(progress)
+
+  // Each scrap rocks to and fro at its own angle. If it spun, that would look like a clue.
+  tilt = shown.appears * 97.0 + 0.35 * (progress * tau + shown.appears).sin()
+  match shown.kind {
+    :straw => paint_straw(brush, place, tilt)
+    :dust => paint_dust(brush, place, tilt)
+    :hat => paint_hat(brush, place, tilt)
+  }
+}
+
+fn paint_tail(brush: Brush, shown: Scrap, progress: F64) {
+  // Ever shorter lines are laid on one another, so the tail fades toward its end.
+  points = List.filled_by(9, i => shown.place_at(progress - tail_share * F64(i) / 8.0))
+  for length in [9, 7, 5, 3] {
+    brush.line(points[..length], (4.6 - 0.3 * F64(length)) * brush.zoom, "rgb(255 236 200 / 0.16)")
+  }
+}
+
+fn paint_straw(brush: Brush, place: Vector, tilt: F64) {
+  stalk = [xy(-12.0, 1.0), xy(2.0, -1.0), xy(12.0, 1.5)]
+  brush.at(place + shadow_offset, tilt, () => brush.line(stalk, 3.4, shadow))
+  brush.at(place, tilt, () => {
+    brush.line([stalk[1], xy(9.0, -6.0)], 2.0, "#e5b445")
+    brush.line(stalk, 3.4, "#ffd866")
+  })
+}
+
+fn paint_dust(brush: Brush, place: Vector, tilt: F64) {
+  brush.at(place, tilt, () => {
+    brush.disc(Vector {}, 9.0, "rgb(255 240 215 / 0.14)")
+    brush.disc(Vector {}, 3.6, "#fff3df")
+    for speck in [xy(7.0, 2.0), xy(-4.0, 6.0), xy(-3.0, -7.0)] { brush.disc(speck, 1.5, "#f0dcbd") }
+  })
+}
+
+pub fn paint_hat(brush: Brush, place: Vector, tilt: F64) {
+  brush.at(place + shadow_offset * 1.8, tilt, () => brush.disc(Vector {}, 23.0, shadow))
+  brush.at(place, tilt, () => {
+    brush.disc(Vector {}, 23.0, "#f0cd85")
+    for radius in [22.5, 19.0, 16.0] { brush.ring(Vector {}, radius, 0.9, "#c69a50") }
+    brush.line(
+      [xy(29.0, -7.0), xy(21.0, -5.0), xy(12.0, 0.0), xy(22.0, 3.0), xy(31.0, 8.0)],
+      3.4,
+      "#d8402f",
+    )
+    brush.disc(Vector {}, 13.5, "#d8402f")
+    brush.disc(Vector {}, 10.0, "#fbe2a6")
+    brush.ring(Vector {}, 5.0, 0.9, "#d9b46c")
+  })
+}
