@@ -10,13 +10,13 @@ pub const last_number = 999_999
 pub type Number = Int where 1 <= it <= last_number
 
 pub table scraps_in(round: Round) -> ScrapCount {
-  0    => 240
-  1    => 150
-  2    => 96
-  3    => 60
-  4    => 40
-  5    => 27
-  6    => 18
+  0    => 400
+  1    => 240
+  2    => 140
+  3    => 80
+  4    => 50
+  5    => 30
+  6    => 20
   else => 12
 }
 

@@ -35,11 +35,11 @@ test "the fewest scraps are those of the last yard that was read and had a whirl
   play(edit game, [], [eye])
   expect game.fewest_scraps() is none
   play(edit game, [good_pin], [eye])
-  expect game.fewest_scraps() == 150
+  expect game.fewest_scraps() == 240
   play(edit game, [good_pin, good_pin], [eye])
   play(edit game, [good_pin], [eye])
   play(edit game, [], [])
-  expect game.fewest_scraps() == 60
+  expect game.fewest_scraps() == 80
   expect game.points() == 0 + 100 + 70 + 100 + 100 and game.possible_points() == 500
 }
 

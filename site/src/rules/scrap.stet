@@ -9,8 +9,8 @@ pub const look_seconds = 7.0
 const tick_seconds = 0.05
 
 pub table Kind | half_ticks: Int {
-  dust         | 7
-  straw        | 9
+  dust         | 9
+  straw        | 11
   hat          | 15
 }
 
