@@ -7,6 +7,8 @@
   --font-heading: "Iowan Old Style", "Palatino Linotype", Palatino, Georgia, serif;
   --radius: 10px;
   --straw: #ffd866;
+  --clockwise: #ff8f6b;
+  --counterclockwise: #5fdcd4;
 }
 
 body {
@@ -24,7 +26,6 @@ main {
 }
 
 main > header { grid-area: header }
-.panel { grid-area: panel }
 
 .stage {
   grid-area: stage;
@@ -43,6 +44,61 @@ main > header { grid-area: header }
   width: 100%;
   height: 100%;
   border-radius: inherit;
+}
+
+.stage .pinning { cursor: crosshair; touch-action: none }
+
+.panel {
+  grid-area: panel;
+  display: flex;
+  flex-direction: column;
+  gap: 1rem;
+}
+
+.panel hgroup p {
+  color: var(--straw);
+  font-size: 0.75rem;
+  font-weight: 600;
+  letter-spacing: 0.1em;
+  text-transform: uppercase;
+}
+
+.panel h2 { font: 600 2.1rem / 1.15 var(--font-heading) }
+.hint { color: var(--muted-foreground) }
+
+.looks { display: flex; align-items: center; gap: 0.75rem }
+.looks progress { flex: 1; min-width: 0 }
+.looks small { white-space: nowrap }
+
+.segmented { display: flex; width: 100% }
+.segmented button { flex: auto }
+
+.clockwise { --spin: var(--clockwise) }
+.counterclockwise { --spin: var(--counterclockwise) }
+.spin { display: inline-flex; color: var(--spin) }
+
+.rows { margin: 0; padding: 0; list-style: none; outline: none }
+
+.rows li {
+  display: flex;
+  align-items: center;
+  gap: 0.65rem;
+  min-height: 2.6rem;
+  margin: 0;
+  border-bottom: 1px solid rgb(255 240 215 / 0.1);
+}
+
+.grow { flex: 1 }
+
+.pin {
+  flex: none;
+  width: 1.5rem;
+  border-radius: 50%;
+  background: var(--spin);
+  color: #1a130e;
+  font-weight: 700;
+  line-height: 1.5rem;
+  text-align: center;
 }
 
 @media (max-width: 56rem) and (orientation: portrait), (max-width: 40rem) {

@@ -1,5 +1,6 @@
-import ./rules/course
+import widgets/toasts
 import ./state/play
+import ./views/guessing { Guessing }
 import ./views/stage { Stage }
 
 view Page() {
@@ -8,16 +9,11 @@ view Page() {
     <Stage/>
     <section class="panel">
       if play.game is some(game) {
-        <h2>"{course.scraps_in(game.round)} scraps"</h2>
-        <button
-          disabled={play.look is not none or game.looks_left == 0}
-          on.click={play.take_look()}
-        >
-          "Look again"
-        </button>
+        <Guessing playing={game}/>
       } else {
         <button class="primary" on.click={play.start()}>"Start watching"</button>
       }
     </section>
+    <toasts.ToastList/>
   </main>
 }

@@ -71,6 +71,22 @@ pub fn Brush.line(self, points: [Vector], width: F64, color: Str) {
   @pen.stroke()
 }
 
+// A line with an open arrowhead at its end.
+pub fn Brush.arrow(self, points: [Vector], width: F64, color: Str) {
+  [.., before, tip] = points else return
+  back = (before - tip).with_length(7.0)
+  @line(points, width, color)
+  @line([tip + back + back.turned() * 0.8, tip, tip + back - back.turned() * 0.8], width, color)
+}
+
+pub fn Brush.write(self, text: Str, center: Vector, size: F64, color: Str) {
+  @pen.font = "700 {size}px system-ui, sans-serif"
+  @pen.text_align = :center
+  @pen.text_baseline = :middle
+  @pen.fill_style = color
+  @pen.fill_text(text, center.x, center.y)
+}
+
 pub fn Brush.shape(self, corners: [Vector], color: Str) {
   @pen.fill_style = color
   @outline(corners)

@@ -1,0 +1,55 @@
+// Steps that the page's tests share. Places are in the yard's units.
+import test_tabs { BrowserTab, css, open_blank_tab, wait }
+import ./rules/vector { Vector }
+
+pub const wind_number = 5
+
+pub fn yard_canvas() -> Text { css("#yard") }
+
+pub fn start_game() -> BrowserTab {
+  tab = open_blank_tab()
+  tab.set_frame_rate(10)
+  tab.visit("/?wind={wind_number}")
+  tab.click("Start watching")
+  tab
+}
+
+pub fn at(x: F64, y: F64) -> Vector { Vector { x, y } }
+
+pub fn pixel(tab: BrowserTab, place: Vector) -> Vector {
+  place * (tab.bounding_box(yard_canvas()).width / 1000.0)
+}
+
+pub fn point(tab: BrowserTab, place: Vector) {
+  target = pixel(tab, place)
+  tab.point_at(yard_canvas(), target.x, target.y)
+}
+
+// Presses at the first place, and lets go at the last.
+pub fn stroke(tab: BrowserTab, places: [Vector]) {
+  point(tab, places[0])
+  tab.pointer_down()
+  for place in places[1..] { point(tab, place) }
+  tab.pointer_up()
+}
+
+pub fn tap(tab: BrowserTab, place: Vector) { stroke(tab, [place]) }
+
+pub fn rows(tab: BrowserTab) -> List<Text> { tab.texts(css(".rows li")) }
+
+pub type Paint = nothing | coral | teal | other
+
+// What the upper canvas has at a place.
+pub fn paint_at(tab: BrowserTab, place: Vector) -> Paint {
+  target = pixel(tab, place)
+  color = tab.color_at(yard_canvas(), target.x, target.y)
+  if color.a < 20 { return :nothing }
+  if color.r > 200 and color.r > color.g + 60 { return :coral }
+  if color.b > 150 and color.g > color.r + 60 { :teal } else { :other }
+}
+
+// The color of the pin's head that's drawn at a place, read from beside its number.
+pub fn head_at(tab: BrowserTab, place: Vector) -> Paint {
+  wait(200ms)
+  paint_at(tab, place + at(-9.0, 0.0))
+}

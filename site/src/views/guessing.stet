@@ -1,0 +1,74 @@
+// The panel while the player watches and pins.
+import icons { Icon }
+import ../rules/course
+import ../rules/game { Game }
+import ../rules/pin { Pin }
+import ../rules/scrap { look_seconds }
+import ../rules/wind { Spin }
+import ../state/pinning
+import ../state/play
+import ./spin_icon { SpinIcon }
+
+pub view Guessing(playing: Game) {
+  <hgroup>
+    <p>"Yard {playing.round + 1} of {course.rounds}"</p>
+    <h2>"{course.scraps_in(playing.round)} scraps"</h2>
+  </hgroup>
+  <Looks left={playing.looks_left}/>
+  <div class="segmented" role="group" aria-label="Spin of the next pin">
+    for spin in Spin.all {
+      <button aria-pressed={spin == pinning.spin} on.click={pinning.choose_spin(spin)}>
+        <SpinIcon spin={spin}/>
+        {spin.label}
+      </button>
+    }
+  </div>
+  <ul class="rows" aria-label="Your pins" tabindex="-1">
+    for index, placed in playing.pins key index { <PinRow index={index} placed={placed}/> }
+  </ul>
+  <p class="hint">
+    if playing.pins.is_empty() {
+      "Tap the yard to pin an eye, or draw a loop round it the way that it spins."
+    } else {
+      "Tap a pin to reverse it. Drag it to move it, or over the fence to take it out."
+    }
+  </p>
+}
+
+view Looks(left: Int) {
+  <div class="looks">
+    <progress
+      aria-label="The look"
+      max={look_seconds}
+      value={max(play.look else 0.0, 0.0)}
+    ></progress>
+    <button disabled={play.is_looking or left == 0} on.click={play.take_look()}>
+      <Icon name={icons.eye}/>
+      "Look again"
+    </button>
+    <small>"{left} left"</small>
+  </div>
+}
+
+view PinRow(index: Int, placed: Pin) {
+  number = index + 1
+
+  <li>
+    <span class="pin {placed.spin.name}">{number}</span>
+    <span class="grow">{placed.spin.label}</span>
+    <button
+      class="ghost icon"
+      aria-label="Reverse pin {number}"
+      on.click={pinning.apply(:flip(index))}
+    >
+      <Icon name={icons.arrow_left_right}/>
+    </button>
+    <button
+      class="ghost icon"
+      aria-label="Remove pin {number}"
+      on.click={pinning.apply(:remove(index))}
+    >
+      <Icon name={icons.x}/>
+    </button>
+  </li>
+}

@@ -1,0 +1,75 @@
+import test_tabs { BrowserTab, css, wait }
+import ../helpers { at, head_at, pixel, point, rows, start_game, stroke, tap, yard_canvas }
+
+with test_tabs
+
+// Once the look is over, the pins are all that's drawn.
+fn after_a_look() -> BrowserTab {
+  tab = start_game()
+  wait(8s)
+  tab
+}
+
+test "a tap places a pin with the chosen spin, and another reverses it" {
+  tab = after_a_look()
+  tap(tab, at(200.0, 700.0))
+  tab.click("counterclockwise")
+  tap(tab, at(800.0, 300.0))
+  expect rows(tab) == ["1 clockwise", "2 counterclockwise"]
+  expect head_at(tab, at(200.0, 700.0)) == :coral and head_at(tab, at(800.0, 300.0)) == :teal
+  tap(tab, at(205.0, 705.0))
+  tab.click("Reverse pin 2")
+  expect rows(tab) == ["1 counterclockwise", "2 clockwise"]
+  tab.click("Remove pin 1")
+  expect rows(tab) == ["1 clockwise"]
+  expect head_at(tab, at(200.0, 700.0)) == :nothing and head_at(tab, at(800.0, 300.0)) == :coral
+}
+
+test "a loop places a pin at its center, and a swipe only gets advice" {
+  tab = after_a_look()
+  stroke(tab, [at(500.0, 320.0), at(420.0, 400.0), at(500.0, 480.0), at(580.0, 400.0)])
+  expect head_at(tab, at(500.0, 400.0)) == :teal
+  stroke(tab, [at(200.0, 800.0), at(600.0, 800.0)])
+  expect rows(tab) == ["1 counterclockwise"]
+  expect tab.is_visible("To place a pin, tap the yard or draw a whole loop.")
+}
+
+test "a pin follows a drag, and is taken out over the fence" {
+  tab = after_a_look()
+  tap(tab, at(200.0, 200.0))
+  point(tab, at(200.0, 200.0))
+  tab.pointer_down()
+  point(tab, at(600.0, 500.0))
+  expect head_at(tab, at(600.0, 500.0)) == :coral and head_at(tab, at(200.0, 200.0)) == :nothing
+  tab.pointer_up()
+  expect head_at(tab, at(600.0, 500.0)) == :coral
+  stroke(tab, [at(600.0, 500.0), at(1020.0, 500.0)])
+  expect rows(tab).is_empty()
+}
+
+test "a second finger is ignored, and an interrupted drag puts the pin back" {
+  tab = after_a_look()
+  tap(tab, at(200.0, 200.0))
+  (from, to) = (pixel(tab, at(200.0, 200.0)), pixel(tab, at(600.0, 500.0)))
+  tab.finger_down(yard_canvas(), from.x, from.y)
+  tab.finger_down(yard_canvas(), 50.0, 500.0, finger: 2)
+  tab.finger_up(finger: 2)
+  tab.finger_move(yard_canvas(), to.x, to.y)
+  expect head_at(tab, at(600.0, 500.0)) == :coral
+  tab.cancel_touch()
+  expect rows(tab) == ["1 clockwise"] and head_at(tab, at(200.0, 200.0)) == :coral
+}
+
+test "a sixth pin is refused, with a reason" {
+  tab = start_game()
+  for i in 1..=6 { tap(tab, at(140.0 * F64(i), 500.0)) }
+  expect rows(tab).size == 5
+  expect tab.is_visible("You have only 5 pins. Move one, or take one out.")
+}
+
+test "a reload keeps the pins, and gives no looks back" {
+  tab = start_game()
+  tap(tab, at(200.0, 200.0))
+  tab.reload()
+  expect rows(tab) == ["1 clockwise"] and tab.texts(css(".looks small")) == ["2 left"]
+}
