@@ -5,8 +5,10 @@
 :root {
   color-scheme: dark;
   --font-heading: "Iowan Old Style", "Palatino Linotype", Palatino, Georgia, serif;
+  --font-size: 15px;
   --radius: 10px;
   --straw: #ffd866;
+  --night: #0f1830;
   --clockwise: #ff8f6b;
   --counterclockwise: #5fdcd4;
 }
@@ -26,6 +28,7 @@ main {
 }
 
 main > header { grid-area: header }
+h1 { font: italic 600 1.9rem / 1.1 var(--font-heading) }
 
 .stage {
   grid-area: stage;
@@ -34,7 +37,7 @@ main > header { grid-area: header }
   align-self: start;
   aspect-ratio: 1;
   border-radius: 12px;
-  background: #111a2e;
+  background: var(--night);
   box-shadow: 0 20px 60px rgb(0 0 0 / 0.5);
 }
 
@@ -46,6 +49,8 @@ main > header { grid-area: header }
   border-radius: inherit;
 }
 
+.earth { transition: opacity 0.9s }
+.night .earth { opacity: 0.13 }
 .stage .pinning { cursor: crosshair; touch-action: none }
 
 .panel {
@@ -64,6 +69,8 @@ main > header { grid-area: header }
 }
 
 .panel h2 { font: 600 2.1rem / 1.15 var(--font-heading) }
+.lead { font-size: 1.1rem; line-height: 1.5 }
+.large { min-height: 3rem; font-size: 1.05rem; font-weight: 600 }
 .hint { color: var(--muted-foreground) }
 
 .looks { display: flex; align-items: center; gap: 0.75rem }

@@ -2,6 +2,7 @@ import widgets/toasts
 import ./state/play
 import ./views/guessing { Guessing }
 import ./views/stage { Stage }
+import ./views/welcome { Welcome }
 
 view Page() {
   <main>
@@ -11,7 +12,7 @@ view Page() {
       if play.game is some(game) {
         <Guessing playing={game}/>
       } else {
-        <button class="primary" on.click={play.start()}>"Start watching"</button>
+        <Welcome/>
       }
     </section>
     <toasts.ToastList/>

@@ -50,9 +50,13 @@ pub fn Brush.at(self, place: Vector, angle: F64, paint: fn()) {
 }
 
 pub fn Brush.disc(self, center: Vector, radius: F64, color: Str) {
+  @oval(center, radius, radius, color)
+}
+
+pub fn Brush.oval(self, center: Vector, across: F64, down: F64, color: Str) {
   @pen.fill_style = color
   @pen.begin_path()
-  @pen.arc(center.x, center.y, radius, 0, tau)
+  @pen.ellipse(center.x, center.y, across, down, 0, 0, tau)
   @pen.fill()
 }
 

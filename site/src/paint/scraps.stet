@@ -24,11 +24,12 @@ fn paint_one(brush: Brush, shown: Scrap, progress: F64) {
   place = shown.place_at(progress)
 
   // Each scrap rocks to and fro at its own angle. If it spun, that would look like a clue.
-  tilt = shown.appears * 97.0 + 0.35 * (progress * tau + shown.appears).sin()
+  rocking = 0.35 * (progress * tau + shown.appears).sin()
+  tilt = shown.appears * 97.0 + rocking
   match shown.kind {
     :straw => paint_straw(brush, place, tilt)
     :dust => paint_dust(brush, place, tilt)
-    :hat => paint_hat(brush, place, tilt)
+    :hat => paint_hat(brush, place, rocking)
   }
 }
 
@@ -57,18 +58,15 @@ fn paint_dust(brush: Brush, place: Vector, tilt: F64) {
   })
 }
 
+// The hat is drawn a little from the side, since from above it would look like a target.
 pub fn paint_hat(brush: Brush, place: Vector, tilt: F64) {
-  brush.at(place + shadow_offset * 1.8, tilt, () => brush.disc(Vector {}, 23.0, shadow))
+  brush.at(place + shadow_offset * 2.0, tilt, () => brush.oval(xy(0.0, 5.0), 28.0, 12.0, shadow))
   brush.at(place, tilt, () => {
-    brush.disc(Vector {}, 23.0, "#f0cd85")
-    for radius in [22.5, 19.0, 16.0] { brush.ring(Vector {}, radius, 0.9, "#c69a50") }
-    brush.line(
-      [xy(29.0, -7.0), xy(21.0, -5.0), xy(12.0, 0.0), xy(22.0, 3.0), xy(31.0, 8.0)],
-      3.4,
-      "#d8402f",
-    )
-    brush.disc(Vector {}, 13.5, "#d8402f")
-    brush.disc(Vector {}, 10.0, "#fbe2a6")
-    brush.ring(Vector {}, 5.0, 0.9, "#d9b46c")
+    brush.oval(xy(0.0, 6.5), 29.0, 12.0, "#b8893f")
+    brush.oval(xy(0.0, 5.0), 28.0, 11.0, "#f0cd85")
+    brush.line([xy(12.0, 1.0), xy(23.0, -3.0), xy(31.0, -1.0)], 3.0, "#d8402f")
+    brush.oval(xy(0.0, 1.0), 14.5, 8.5, "#d8402f")
+    brush.oval(xy(0.0, -6.0), 13.5, 10.5, "#e9c274")
+    brush.oval(xy(-1.0, -9.5), 10.5, 6.0, "#fde9b4")
   })
 }

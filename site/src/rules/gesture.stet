@@ -57,7 +57,7 @@ fn looped_pin(trail: [Vector]) -> Pin? {
   var angle = 0.0, area = 0.0
   for i in 1..offsets.size {
     (from, to) = (offsets[i - 1], offsets[i])
-    angle += from.turn_to(to).atan2(from.along(to))
+    angle += from.angle_to(to)
     area += from.turn_to(to) / 2.0
   }
 

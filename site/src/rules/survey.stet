@@ -1,4 +1,5 @@
 // Finds the places where the combined wind stands still, and tells which of them are eyes.
+import math { tau }
 import ./ground
 import ./vector { Vector }
 import ./wind { Spin, Wind }
@@ -24,22 +25,26 @@ const lull_speed = 16.0
 const faintest_rate = 0.3
 
 pub fn survey(wind: Wind) -> Survey {
+  grid = sample(wind)
+  slowest = slowest_places(grid)
   var found = Survey {}, seen = List<Vector>()
-  for start in slowest_places(wind) {
-    if still_place_near(wind, start) is some(place) {
-      if seen.any(other => other.distance_to(place) < 1.0) { continue }
-      seen.push(place)
-      found.add(place, slope_at(wind, place))
-    } else if wind.velocity_at(start).length() < lull_speed {
-      found.lulls.push(start)
-    }
+  for start in slowest + contrary_places(grid) {
+    place = still_place_near(wind, start) else continue
+    if seen.any(other => other.distance_to(place) < 1.0) { continue }
+    seen.push(place)
+    found.add(place, wind)
   }
+
+  found.lulls.append(slowest.filter(place => {
+    wind.velocity_at(place).length() < lull_speed and still_place_near(wind, place) is none
+  }))
 
   found
 }
 
-fn Survey.add(edit self, place: Vector, slope: Slope) {
-  if slope.determinant().abs() < faintest_rate * faintest_rate {
+fn Survey.add(edit self, place: Vector, wind: Wind) {
+  slope = slope_at(wind, place)
+  if slope.determinant().abs() < faintest_rate * faintest_rate or not stands_alone(place, wind) {
     @lulls.push(place)
   } else if slope.determinant() > 0.0 {
     @eyes.push(Eye { place, spin: slope.spin() })
@@ -48,16 +53,50 @@ fn Survey.add(edit self, place: Vector, slope: Slope) {
   }
 }
 
+// An eye and a parting can be closer together than the grid can tell. The wind's direction makes
+// one whole turn on a walk round either of them, but none on a walk round both.
+fn stands_alone(place: Vector, wind: Wind) -> Bool {
+  walk = List.filled_by(25, i => {
+    wind.velocity_at(place + Vector.polar(tau * F64(i) / 24.0, 2.0 * grid_spacing))
+  })
+
+  var angle = 0.0
+  for i in 1..walk.size { angle += walk[i - 1].angle_to(walk[i]) }
+  angle.abs() > tau / 2.0
+}
+
 fn grid_place(row: Int, column: Int) -> Vector {
   Vector { x: F64(column) * grid_spacing - overreach, y: F64(row) * grid_spacing - overreach }
 }
 
-// The points of a grid where the wind is no faster than at the four points next to them.
-fn slowest_places(wind: Wind) -> List<Vector> {
-  speeds = List.filled_by(grid_size, row => {
-    List.filled_by(grid_size, column => wind.velocity_at(grid_place(row, column)).length())
-  })
+// The wind at each point of a grid, by row and then by column.
+type Grid = List<List<Vector>>
 
+fn sample(wind: Wind) -> Grid {
+  List.filled_by(grid_size, row => {
+    List.filled_by(grid_size, column => wind.velocity_at(grid_place(row, column)))
+  })
+}
+
+// The middles of the squares whose corners blow both left and right, and both up and down.
+fn contrary_places(grid: Grid) -> List<Vector> {
+  var places = List<Vector>()
+  for row in 1..grid_size {
+    for column in 1..grid_size {
+      (above, here) = (grid[row - 1], grid[row])
+      corners = [above[column - 1], above[column], here[column - 1], here[column]]
+      if 0 < corners.count(it => it.x > 0.0) < 4 and 0 < corners.count(it => it.y > 0.0) < 4 {
+        places.push((grid_place(row - 1, column - 1) + grid_place(row, column)) / 2.0)
+      }
+    }
+  }
+
+  places
+}
+
+// The points where the wind is no faster than at the four points next to them.
+fn slowest_places(grid: Grid) -> List<Vector> {
+  speeds = grid.map(row => row.map(velocity => velocity.length()))
   var places = List<Vector>()
   for row in 1..grid_size - 1 {
     for column in 1..grid_size - 1 {

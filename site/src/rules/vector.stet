@@ -18,6 +18,9 @@ pub fn Vector.along(self, other: Vector) -> F64 { @x * other.x + @y * other.y }
 // The cross product, which is positive if the short way round from here to `other` is clockwise.
 pub fn Vector.turn_to(self, other: Vector) -> F64 { @x * other.y - @y * other.x }
 
+// The angle of the short way round from here to `other`, which is positive if that's clockwise.
+pub fn Vector.angle_to(self, other: Vector) -> F64 { @turn_to(other).atan2(@along(other)) }
+
 // This vector after a quarter turn clockwise.
 pub fn Vector.turned(self) -> Vector { Vector { x: -@y, y: @x } }
 

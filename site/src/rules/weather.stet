@@ -122,7 +122,7 @@ fn weak_swirl(edit rng: Rng, wind: Wind) -> Swirl {
   Swirl {
     center,
     radius: between(edit rng, 55.0, 80.0),
-    speed: wind.velocity_at(center).length() * between(edit rng, 0.6, 0.8),
+    speed: wind.velocity_at(center).length() * between(edit rng, 0.72, 0.9),
     spin: random_spin(edit rng),
   }
 }

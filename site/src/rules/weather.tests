@@ -46,7 +46,7 @@ fn winding(corners: [Vector]) -> Int {
 }
 
 test "a sweep of the whole yard finds the same eyes, and no others" {
-  weather = weather_for(each(0..12), each(0, 1, 2, 3))
+  weather = weather_for(each(0..150), each(0, 1, 2, 3))
   velocities = List.filled_by(101, row => {
     List.filled_by(
       101,

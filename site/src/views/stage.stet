@@ -2,13 +2,12 @@
 import browser
 import ../paint/brush { Brush }
 import ../paint/earth
-import ../paint/pins
-import ../paint/scraps
 import ../state/pinning
 import ../state/play
+import ../state/scene
 
 pub view Stage() {
-  <div class="stage">
+  <div class="stage" class.night={scene.is_night}>
     <canvas class="earth" aria-hidden="true" on.mount={earth.paint(element)}></canvas>
     <canvas
       id="yard"
@@ -25,17 +24,11 @@ pub view Stage() {
 }
 
 fn animate(canvas: HTMLCanvasElement) {
+  var was_night = scene.is_night, changed_at = await Window.next_frame()
   loop {
     now = await Window.next_frame()
-    brush = Brush.fitted_to(canvas) else return
-    paint_guessing(brush, now / 1000.0)
+    if scene.is_night != was_night { changed_at = now }
+    was_night = scene.is_night
+    scene.paint(Brush.fitted_to(canvas) else return, (now - changed_at) / 1000.0)
   }
-}
-
-fn paint_guessing(brush: Brush, seconds: F64) {
-  if pinning.press is some(press) and press.held is none { pins.paint_trail(brush, press.trail) }
-  for index, shown in pinning.shown_pins() { pins.paint(brush, shown, index + 1, seconds) }
-
-  // Scraps go over the pins, so that a pin never hides the evidence.
-  if play.look is some(elapsed) { scraps.paint(brush, play.yard.scraps, elapsed) }
 }

@@ -1,0 +1,37 @@
+// What the canvas shows in each frame.
+import ../paint/brush { Brush }
+import ../paint/pins
+import ../paint/ribbons
+import ../paint/scraps
+import ../rules/scrap { look_seconds }
+import ./pinning
+import ./play
+import ./showcase
+
+const unroll_seconds = 1.6
+
+// Night falls whenever the ribbons show, so that they stand out.
+pub live is_night = if play.game is none { showcase.shows_ribbons } else { not play.is_guessing }
+
+// `age` is how many seconds it's been since night last fell or lifted.
+pub fn paint(brush: Brush, age: F64) {
+  if play.game is none { paint_showcase(brush, age) } else { paint_guessing(brush, age) }
+}
+
+fn paint_showcase(brush: Brush, age: F64) {
+  if showcase.shows_ribbons {
+    ribbons.paint(brush, showcase.ribbons, age / unroll_seconds, age)
+    brush.faded(age, () => ribbons.paint_hat(brush, showcase.ribbons, age))
+  } else {
+    brush.faded(1.0 - age, () => ribbons.paint(brush, showcase.ribbons, 1.0, age + 6.0))
+    scraps.paint(brush, showcase.sample.scraps, age.floor_mod(look_seconds))
+  }
+}
+
+fn paint_guessing(brush: Brush, age: F64) {
+  if pinning.press is some(press) and press.held is none { pins.paint_trail(brush, press.trail) }
+  for index, shown in pinning.shown_pins() { pins.paint(brush, shown, index + 1, age) }
+
+  // Scraps go over the pins, so that a pin never hides the evidence.
+  if play.look is some(elapsed) { scraps.paint(brush, play.yard.scraps, elapsed) }
+}

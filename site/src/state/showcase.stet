@@ -1,0 +1,27 @@
+// The yard behind the first screen, which shows a wind as scraps and as ribbons by turns.
+import random
+import ../rules/ribbon
+import ../rules/yard { Yard }
+import ./play
+
+// It's from no course, so it gives no answer away.
+pub live sample = sample_yard()
+pub live ribbons = ribbon.weave(@sample.weather)
+
+fn sample_yard() -> Yard {
+  var rng = random.new(25)
+  Yard(edit rng, 2, 400)
+}
+
+pub var shows_ribbons = true
+
+task take_turns {
+  run while play.game is none
+
+  loop {
+    @shows_ribbons = true
+    await sleep(6s)
+    @shows_ribbons = false
+    await sleep(5s)
+  }
+}

@@ -1,0 +1,12 @@
+// The panel on the first screen.
+import ../state/play
+import ./field_guide { FieldGuide }
+
+pub view Welcome() {
+  <p class="lead">
+    "Whirlwinds are loose in the yard, and they've stolen a hat. You can't see the wind, only scraps that show for a moment. Pin the eye of each whirlwind, and say which way it spins."
+  </p>
+  <FieldGuide/>
+  <p class="hint">"There are eight yards, each with fewer scraps. How few do you need?"</p>
+  <button class="primary large" autofocus on.click={play.start()}>"Start watching"</button>
+}
