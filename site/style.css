@@ -27,8 +27,8 @@ main {
   padding: max(1.5rem, (100dvh - var(--yard-size)) / 2) 1.5rem 1.5rem;
 }
 
-main > header { grid-area: header }
-h1 { font: italic 600 1.9rem / 1.1 var(--font-heading) }
+main > header { grid-area: header; display: grid; gap: 0.6rem }
+h1 { margin: 0; font: italic 600 1.9rem / 1.1 var(--font-heading) }
 
 .stage {
   grid-area: stage;
@@ -95,7 +95,12 @@ h1 { font: italic 600 1.9rem / 1.1 var(--font-heading) }
   border-bottom: 1px solid rgb(255 240 215 / 0.1);
 }
 
-.grow { flex: 1 }
+.rows small { display: block; color: var(--muted-foreground); line-height: 1.3 }
+.rows b { font-variant-numeric: tabular-nums }
+.rows .spin { justify-content: center; width: 1.5rem }
+.rows .total { border: 0; font-weight: 600 }
+.loss { color: #ff9d94 }
+.grow { flex: 1; padding-block: 0.35rem }
 
 .pin {
   flex: none;
@@ -115,5 +120,9 @@ h1 { font: italic 600 1.9rem / 1.1 var(--font-heading) }
     padding: 0.75rem 0.75rem 2rem;
   }
 
-  .stage { position: relative; top: 0 }
+  .stage { position: relative; top: 0; box-shadow: none }
+  h1 { font-size: 1.4rem }
+  .panel { gap: 0.7rem }
+  .panel h2 { font-size: 1.6rem }
+  .panel .primary:enabled { position: sticky; bottom: 0.75rem }
 }

@@ -1,16 +1,25 @@
 import widgets/toasts
 import ./state/play
 import ./views/guessing { Guessing }
+import ./views/ladder { Ladder }
+import ./views/revealed { Revealed }
 import ./views/stage { Stage }
 import ./views/welcome { Welcome }
 
 view Page() {
   <main>
-    <header><h1>"Find the Eye of It"</h1></header>
+    <header>
+      <h1>"Find the Eye of It"</h1>
+      if play.game is some(game) { <Ladder playing={game}/> }
+    </header>
     <Stage/>
     <section class="panel">
       if play.game is some(game) {
-        <Guessing playing={game}/>
+        if play.card is some(marked) {
+          <Revealed playing={game} marked={marked}/>
+        } else {
+          <Guessing playing={game}/>
+        }
       } else {
         <Welcome/>
       }

@@ -1,5 +1,7 @@
 // Steps that the page's tests share. Places are in the yard's units.
 import test_tabs { BrowserTab, css, open_blank_tab, wait }
+import ./rules/course { Round }
+import ./rules/survey { Eye }
 import ./rules/vector { Vector }
 
 pub const wind_number = 5
@@ -34,6 +36,22 @@ pub fn stroke(tab: BrowserTab, places: [Vector]) {
 }
 
 pub fn tap(tab: BrowserTab, place: Vector) { stroke(tab, [place]) }
+
+pub fn eyes_in(round: Round) -> List<Eye> { course.deal(wind_number, round).weather.eyes }
+
+pub fn pin_eye(tab: BrowserTab, eye: Eye, off_by: Vector = Vector {}) {
+  tab.click(eye.spin.label)
+  tap(tab, eye.place + off_by)
+}
+
+pub fn press_main_button(tab: BrowserTab) { tab.click(css(".panel .primary")) }
+
+// Waits out the first look, gives the answer, and waits for all of the reveal to be drawn.
+pub fn answer(tab: BrowserTab) {
+  wait(8s)
+  press_main_button(tab)
+  wait(2s)
+}
 
 pub fn rows(tab: BrowserTab) -> List<Text> { tab.texts(css(".rows li")) }
 

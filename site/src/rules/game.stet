@@ -68,27 +68,32 @@ pub fn Game.change_pins(edit self, change: PinChange) -> Bool {
 
 pub fn in_yard(place: Vector) -> Vector { ground.nearest_inside(place, pin_margin) }
 
-pub fn Game.reveal(edit self, eyes: [Eye]) {
+// Returns false if the yard has been marked already.
+pub fn Game.reveal(edit self, eyes: [Eye]) -> ignorable Bool {
   claim if old @stage == :guessing {
     identical(@cards, old @cards + [card.mark(old @pins, eyes)])
   } else {
     identical(self, old self)
   }
 
-  if @stage != :guessing { return }
+  if @stage != :guessing { return false }
   @cards.push(card.mark(@pins, eyes))
   @stage = :revealed
+  true
 }
 
-pub fn Game.go_on(edit self) {
+// Returns false unless a yard has just been revealed.
+pub fn Game.go_on(edit self) -> ignorable Bool {
   claim identical(@cards, old @cards)
 
-  if @stage != :revealed { return }
+  if @stage != :revealed { return false }
   if Round.of(@round + 1) is some(round) {
     self = Game { number: @number, round, cards: @cards }
   } else {
     @stage = :finished
   }
+
+  true
 }
 
 pub fn Game.points(self) -> Int { @cards.sum(it => it.points) }

@@ -1,10 +1,14 @@
 // The game that's being played in this tab, and the look that's under way.
 import router
 import storage
+import ../rules/card { Card }
 import ../rules/course { Number }
-import ../rules/game { Game, PinChange }
+import ../rules/game { Game, PinChange, looks_per_yard }
 import ../rules/pin { Pin }
+import ../rules/ribbon
 import ../rules/scrap { look_seconds }
+
+const settling_seconds = 0.7
 
 // It's kept for the tab, so a reload doesn't lose it, and two tabs don't share it.
 live saved = storage.slot<Game?>("game", none, area: :session)
@@ -17,11 +21,17 @@ pub live pins: List<Pin> = @game?.pins else []
 live number = @game?.number else 1
 live round = @game?.round else 0
 pub live yard = course.deal(@number, @round)
+pub live ribbons = ribbon.weave(@yard.weather)
+
+// The marking of the yard that shows, once it has been revealed.
+pub live card: Card? = @game?.cards.get(@round)
 
 // How far into the look it is, in seconds. It starts below zero, to give the player time to settle.
 pub var look: F64? = none
 pub live is_looking = @look is not none
-const settling_seconds = 0.7
+
+// The first look has to finish, so that a double press on the button before can't give an answer.
+pub live can_reveal = @is_guessing and not (@is_looking and @game?.looks_left == looks_per_yard - 1)
 
 pub fn start() {
   invited = router.query("wind")?.to_int()
@@ -29,20 +39,33 @@ pub fn start() {
   take_look()
 }
 
+// Changes the game if there is one, and saves it. Returns what `change` does.
+fn update(change: fn(edit Game) -> Bool) -> Bool {
+  var changed = @game else return false
+  is_changed = change(edit changed)
+  if is_changed { @saved.set(changed) }
+  is_changed
+}
+
 pub fn take_look() {
-  if @is_looking { return }
-  var changed = @game else return
-  if not changed.take_look() { return }
-  @saved.set(changed)
-  @look = -settling_seconds
+  if not @is_looking and update(it => it.take_look()) {
+    @look = -settling_seconds
+
+    // On a phone, the player may have scrolled down to the button that began the look.
+    Window.scroll_into_view("yard")
+  }
 }
 
 // Returns false if the change is refused.
-pub fn change_pins(change: PinChange) -> Bool {
-  var changed = @game else return false
-  if not changed.change_pins(change) { return false }
-  @saved.set(changed)
-  true
+pub fn change_pins(change: PinChange) -> Bool { update(it => it.change_pins(change)) }
+
+pub fn reveal_wind() {
+  eyes = @yard.weather.eyes
+  if @can_reveal and update(it => it.reveal(eyes)) { @look = none }
+}
+
+pub fn go_on() {
+  if update(it => it.go_on()) { take_look() }
 }
 
 task run_look {

@@ -1,8 +1,10 @@
 // What the canvas shows in each frame.
+import ../paint/answers
 import ../paint/brush { Brush }
 import ../paint/pins
 import ../paint/ribbons
 import ../paint/scraps
+import ../rules/card { Card }
 import ../rules/scrap { look_seconds }
 import ./pinning
 import ./play
@@ -15,7 +17,13 @@ pub live is_night = if play.game is none { showcase.shows_ribbons } else { not p
 
 // `age` is how many seconds it's been since night last fell or lifted.
 pub fn paint(brush: Brush, age: F64) {
-  if play.game is none { paint_showcase(brush, age) } else { paint_guessing(brush, age) }
+  if play.game is none {
+    paint_showcase(brush, age)
+  } else if play.card is some(marked) {
+    paint_reveal(brush, marked, age)
+  } else {
+    paint_guessing(brush, age)
+  }
 }
 
 fn paint_showcase(brush: Brush, age: F64) {
@@ -34,4 +42,12 @@ fn paint_guessing(brush: Brush, age: F64) {
 
   // Scraps go over the pins, so that a pin never hides the evidence.
   if play.look is some(elapsed) { scraps.paint(brush, play.yard.scraps, elapsed) }
+}
+
+// The ribbons unroll under the pins, and the answers come once the player has seen them do it.
+fn paint_reveal(brush: Brush, marked: Card, age: F64) {
+  ribbons.paint(brush, play.ribbons, age / unroll_seconds, age)
+  brush.faded(age - 0.5, () => ribbons.paint_hat(brush, play.ribbons, age))
+  for index, mark in marked.marks { pins.paint_head(brush, mark.pin, index + 1) }
+  brush.faded(2.0 * (age - 1.1), () => answers.paint(brush, play.yard.weather, marked, age))
 }

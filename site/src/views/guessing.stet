@@ -14,6 +14,13 @@ pub view Guessing(playing: Game) {
     <p>"Yard {playing.round + 1} of {course.rounds}"</p>
     <h2>"{course.scraps_in(playing.round)} scraps"</h2>
   </hgroup>
+  <p class="hint">
+    if playing.pins.is_empty() {
+      "Tap the yard to pin an eye, or draw a loop round it the way that it spins."
+    } else {
+      "Tap a pin to reverse it. Drag it to move it, or over the fence to take it out."
+    }
+  </p>
   <Looks left={playing.looks_left}/>
   <div class="segmented" role="group" aria-label="Spin of the next pin">
     for spin in Spin.all {
@@ -23,16 +30,18 @@ pub view Guessing(playing: Game) {
       </button>
     }
   </div>
+  <button class="primary large" disabled={not play.can_reveal} on.click={play.reveal_wind()}>
+    if not play.can_reveal {
+      "Watch the scraps…"
+    } else if playing.pins.is_empty() {
+      "Nothing spins here"
+    } else {
+      "Reveal the wind"
+    }
+  </button>
   <ul class="rows" aria-label="Your pins" tabindex="-1">
     for index, placed in playing.pins key index { <PinRow index={index} placed={placed}/> }
   </ul>
-  <p class="hint">
-    if playing.pins.is_empty() {
-      "Tap the yard to pin an eye, or draw a loop round it the way that it spins."
-    } else {
-      "Tap a pin to reverse it. Drag it to move it, or over the fence to take it out."
-    }
-  </p>
 }
 
 view Looks(left: Int) {

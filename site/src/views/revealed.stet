@@ -1,0 +1,74 @@
+// The panel once the wind has been shown, which accounts for every pin and every whirl.
+import ../rules/card { Card, Mark }
+import ../rules/course
+import ../rules/game { Game }
+import ../rules/weather { Weather }
+import ../state/play
+import ../wording
+import ./spin_icon { SpinIcon }
+
+pub view Revealed(playing: Game, marked: Card) {
+  // The button waits a moment, so that a double press on Reveal doesn't skip the reveal.
+  var is_ready = false
+
+  task get_ready {
+    await sleep(700ms)
+    @is_ready = true
+  }
+
+  <hgroup role="status">
+    <p>"Yard {playing.round + 1} of {course.rounds} · {course.scraps_in(playing.round)} scraps"</p>
+    <h2>{wording.verdict(marked)}</h2>
+  </hgroup>
+  <Results marked={marked} shown={play.yard.weather}/>
+  <button
+    class="primary large"
+    disabled={not @is_ready}
+    autofocus={@is_ready}
+    on.click={play.go_on()}
+  >
+    if course.Round.of(playing.round + 1) is some(next) {
+      "Next yard: {course.scraps_in(next)} scraps"
+    } else {
+      "See how little you need"
+    }
+  </button>
+}
+
+pub view Results(marked: Card, shown: Weather) {
+  <ul class="rows" aria-label="Results">
+    for index, mark in marked.marks key index {
+      <MarkRow number={index + 1} mark={mark} shown={shown}/>
+    }
+    for whirl, eye in shown.eyes key whirl {
+      if marked.is_claimed(whirl) { continue }
+      <li>
+        <SpinIcon spin={eye.spin}/>
+        <div class="grow">
+          {wording.whirl_name(whirl)} <small>"Missed. It spins {eye.spin.label}."</small>
+        </div>
+        <b>"0"</b>
+      </li>
+    }
+    if marked.whirls == 0 and marked.is_read() {
+      <li>
+        <div class="grow">"No pins" <small>"There were only bends and partings."</small></div>
+        <b>{wording.signed(marked.points)}</b>
+      </li>
+    }
+    <li class="total">
+      <div class="grow">"This yard"</div>
+      <b>"{wording.number(marked.points)} of {marked.possible_points()}"</b>
+    </li>
+  </ul>
+}
+
+view MarkRow(number: Int, mark: Mark, shown: Weather) {
+  (title, reason) = wording.fate(mark, shown)
+
+  <li>
+    <div class="pin {mark.pin.spin.name}">{number}</div>
+    <div class="grow">{title} <small>{reason}</small></div>
+    <b class.loss={mark.points < 0}>{wording.signed(mark.points)}</b>
+  </li>
+}
