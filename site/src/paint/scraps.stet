@@ -19,6 +19,17 @@ pub fn paint(brush: Brush, scraps: [Scrap], seconds: F64) {
   }
 }
 
+// Every scrap's whole track at once, which is all the evidence that the player had.
+pub fn paint_tracks(brush: Brush, scraps: [Scrap]) {
+  for shown in scraps {
+    brush.arrow(
+      shown.track,
+      2.4 * brush.zoom,
+      if shown.kind == :hat { "#ff6a55" } else { "#ffd866" },
+    )
+  }
+}
+
 fn paint_one(brush: Brush, shown: Scrap, progress: F64) {
   paint_tail(brush, shown, progress)
   place = shown.place_at(progress)

@@ -36,12 +36,6 @@ pub fn Weather.decoys(self) -> List<Vector> {
   @partings.map(parting => parting.place) + @bends.map(bend => bend.place)
 }
 
-// Where an eye would be if nothing else were blowing, which is the center of the nearest swirl.
-pub fn Weather.undisturbed_place(self, eye: Eye) -> Vector {
-  alike = @wind.swirls.filter(swirl => swirl.spin == eye.spin)
-  alike.min_by(swirl => swirl.center.distance_to(eye.place))?.center else eye.place
-}
-
 // This is none if the wind has no decoy of either kind, or anything that could be argued over.
 fn fair_weather(wind: Wind) -> Weather? {
   found = survey.survey(wind)

@@ -15,6 +15,17 @@ const unroll_seconds = 1.6
 // Night falls whenever the ribbons show, so that they stand out.
 pub live is_night = if play.game is none { showcase.shows_ribbons } else { not play.is_guessing }
 
+pub var shows_tracks = false
+
+pub fn show_tracks(is_on: Bool) { @shows_tracks = is_on }
+
+// Each reveal begins with the ribbons at full strength.
+task hide_tracks {
+  restart on play.is_guessing
+
+  @shows_tracks = false
+}
+
 // `age` is how many seconds it's been since night last fell or lifted.
 pub fn paint(brush: Brush, age: F64) {
   if play.game is none {
@@ -46,8 +57,14 @@ fn paint_guessing(brush: Brush, age: F64) {
 
 // The ribbons unroll under the pins, and the answers come once the player has seen them do it.
 fn paint_reveal(brush: Brush, marked: Card, age: F64) {
-  ribbons.paint(brush, play.ribbons, age / unroll_seconds, age)
-  brush.faded(age - 0.5, () => ribbons.paint_hat(brush, play.ribbons, age))
+  if @shows_tracks {
+    brush.faded(0.25, () => ribbons.paint(brush, play.ribbons, age / unroll_seconds, age))
+    scraps.paint_tracks(brush, play.yard.scraps)
+  } else {
+    ribbons.paint(brush, play.ribbons, age / unroll_seconds, age)
+    brush.faded(age - 0.5, () => ribbons.paint_hat(brush, play.ribbons, age))
+  }
+
   for index, mark in marked.marks { pins.paint_head(brush, mark.pin, index + 1) }
   brush.faded(2.0 * (age - 1.1), () => answers.paint(brush, play.yard.weather, marked, age))
 }

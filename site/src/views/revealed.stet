@@ -4,6 +4,7 @@ import ../rules/course
 import ../rules/game { Game }
 import ../rules/weather { Weather }
 import ../state/play
+import ../state/scene
 import ../wording
 import ./spin_icon { SpinIcon }
 
@@ -61,6 +62,15 @@ pub view Results(marked: Card, shown: Weather) {
       <b>"{wording.number(marked.points)} of {marked.possible_points()}"</b>
     </li>
   </ul>
+  <label>
+    <input
+      type="checkbox"
+      role="switch"
+      checked={scene.shows_tracks}
+      on.change={scene.show_tracks(checked)}
+    />
+    "Show what the scraps told you"
+  </label>
 }
 
 view MarkRow(number: Int, mark: Mark, shown: Weather) {

@@ -1,0 +1,79 @@
+// These read the canvas back, and compare it with the yard that was dealt.
+import test_tabs { BrowserTab, css, wait }
+import ../helpers {
+  answer, paint_at, pixel, press_main_button, start_game, wind_number, yard_canvas,
+}
+import ../rules/course
+import ../rules/vector { Vector }
+import ../rules/ribbon
+import ../rules/ground
+
+with test_tabs
+
+fn opacity_at(tab: BrowserTab, place: Vector) -> Int {
+  target = pixel(tab, place)
+  tab.color_at(yard_canvas(), target.x, target.y).a
+}
+
+fn seconds_into_look(tab: BrowserTab) -> F64 {
+  tab.attribute(css("progress"), "value")?.to_float() else panic("the look has no progress")
+}
+
+test "each look shows the scraps where the wind has them, and nothing gives the answer away" {
+  tab = start_game()
+  yard = course.deal(wind_number, 0)
+  for _ in 0..2 {
+    wait(4s)
+    now = seconds_into_look(tab)
+    showing = yard.scraps.filter(it => 0.35 < it.progress(now) < 0.65)
+    expect showing.size > 10
+    for it in showing { expect opacity_at(tab, it.place_at(it.progress(now))) > 120 }
+    wait(4s)
+    for it in showing { expect opacity_at(tab, it.place_at(it.progress(now))) == 0 }
+    expect opacity_at(tab, yard.weather.eyes[0].place) == 0
+    tab.click("Look again")
+  }
+}
+
+test "the hat shows for its moment, and not before or after" {
+  tab = start_game()
+  hat = course.deal(wind_number, 0).scraps.first_where(it => it.kind == :hat) else panic("no hat")
+  var solid_frames = 0
+  for _ in 0..80 {
+    wait(100ms)
+    place = hat.place_at(hat.progress(seconds_into_look(tab)))
+    brim = [Vector { x: -18.0, y: 5.0 }, Vector { x: 18.0, y: 5.0 }, Vector { y: -8.0 }]
+    if brim.all(offset => opacity_at(tab, place + offset) > 200) { solid_frames += 1 }
+  }
+
+  expect 8 <= solid_frames <= 15
+}
+
+test "a hidden tab misses none of the look" {
+  tab = start_game()
+  wait(2s)
+  tab.hide()
+  wait(1m)
+  tab.show()
+  wait(200ms)
+  expect 1.0 < seconds_into_look(tab) < 1.8
+}
+
+test "the reveal draws this yard's ribbons, and on request the scraps' tracks" {
+  tab = start_game()
+  answer(tab)
+  press_main_button(tab)
+  answer(tab)
+  yard = course.deal(wind_number, 1)
+  on_ribbons = ribbon.weave(yard.weather)
+    .map(it => it.stitches[it.stitches.size / 2].place)
+    .filter(place => ground.holds(place, margin: 5.0))
+  expect on_ribbons.size > 20 and on_ribbons.all(place => paint_at(tab, place) != :nothing)
+
+  tab.click("Show what the scraps told you")
+  wait(200ms)
+  for it in yard.scraps[..40] { expect opacity_at(tab, it.place_at(0.5)) > 100 }
+  press_main_button(tab)
+  answer(tab)
+  expect not tab.is_checked("Show what the scraps told you")
+}
