@@ -1,5 +1,6 @@
 // How the page puts results into words.
 import ./rules/card { Card, Mark }
+import ./rules/game { Game }
 import ./rules/weather { Weather }
 
 pub fn whirl_name(whirl: Int) -> Text { "Whirl {Char(u8('A' + whirl))}" }
@@ -45,4 +46,16 @@ fn stray_reason(mark: Mark, shown: Weather) -> Str {
   } else {
     "Winds meet and part here"
   }
+}
+
+pub fn finding(fewest_scraps: Int?) -> Text {
+  scraps = fewest_scraps else return "The wind wins this time"
+  "You read the wind from {scraps} scraps"
+}
+
+// What a player sends to a friend. It shows which yards were read, and gives no answer away.
+pub fn boast(finished: Game) -> Text {
+  yards = finished.cards.map(marked => if marked.is_read() { "🌀" } else { "🍂" }).join("")
+  evidence = finished.fewest_scraps().map(scraps => ", and I read the wind from {scraps} scraps")
+  "Find the Eye of It {yards}\n{number(finished.points())} points{evidence else ""}."
 }

@@ -2,7 +2,7 @@
 import router
 import storage
 import ../rules/card { Card }
-import ../rules/course { Number }
+import ../rules/course { Number, Round }
 import ../rules/game { Game, PinChange, looks_per_yard }
 import ../rules/pin { Pin }
 import ../rules/ribbon
@@ -13,13 +13,27 @@ const settling_seconds = 0.7
 // It's kept for the tab, so a reload doesn't lose it, and two tabs don't share it.
 live saved = storage.slot<Game?>("game", none, area: :session)
 
-pub live game: Game? = @saved.value
+// The fewest scraps from which anyone at this browser has read a yard.
+live record = storage.slot<Int?>("fewest-scraps", none)
+pub live best = @record.value
+
+// The course that a friend's link asks for. It sets aside a game of any other course.
+pub live invitation = Number.of(router.query("wind")?.to_int() else 0)
+
+pub live game: Game? = if @invitation is none or @invitation == @saved.value?.number {
+  @saved.value
+} else {
+  none
+}
 
 pub live is_guessing = @game?.stage == some(:guessing)
 pub live pins: List<Pin> = @game?.pins else []
 
+// An earlier yard that the player has chosen to see again, once the game is over.
+var recalled: Round? = none
+
 live number = @game?.number else 1
-live round = @game?.round else 0
+pub live round = @recalled else (@game?.round else 0)
 pub live yard = course.deal(@number, @round)
 pub live ribbons = ribbon.weave(@yard.weather)
 
@@ -33,10 +47,24 @@ pub live is_looking = @look is not none
 // The first look has to finish, so that a double press on the button before can't give an answer.
 pub live can_reveal = @is_guessing and not (@is_looking and @game?.looks_left == looks_per_yard - 1)
 
-pub fn start() {
-  invited = router.query("wind")?.to_int()
-  @saved.set(Game(Number.of(invited else 0) else (1 + Random.below(course.last_number))))
+pub fn start() { begin(@invitation else random_number()) }
+
+pub fn start_afresh() {
+  router.replace("?")
+  begin(random_number())
+}
+
+fn random_number() -> Number { 1 + Random.below(course.last_number) }
+
+fn begin(chosen: Number) {
+  @saved.set(Game(chosen))
+  @recalled = none
   take_look()
+}
+
+pub fn look_back(earlier: Round) {
+  @recalled = earlier
+  Window.scroll_into_view("yard")
 }
 
 // Changes the game if there is one, and saves it. Returns what `change` does.
@@ -61,7 +89,11 @@ pub fn change_pins(change: PinChange) -> Bool { update(it => it.change_pins(chan
 
 pub fn reveal_wind() {
   eyes = @yard.weather.eyes
-  if @can_reveal and update(it => it.reveal(eyes)) { @look = none }
+  if not (@can_reveal and update(it => it.reveal(eyes))) { return }
+  @look = none
+  if @game?.fewest_scraps() is some(scraps) {
+    @record.change(it => it = min(it else scraps, scraps))
+  }
 }
 
 pub fn go_on() {

@@ -15,6 +15,9 @@ const unroll_seconds = 1.6
 // Night falls whenever the ribbons show, so that they stand out.
 pub live is_night = if play.game is none { showcase.shows_ribbons } else { not play.is_guessing }
 
+// The picture's animation starts over whenever this changes.
+pub live subject = (@is_night, play.round)
+
 pub var shows_tracks = false
 
 pub fn show_tracks(is_on: Bool) { @shows_tracks = is_on }
@@ -26,7 +29,7 @@ task hide_tracks {
   @shows_tracks = false
 }
 
-// `age` is how many seconds it's been since night last fell or lifted.
+// `age` is how many seconds it's been since the subject changed.
 pub fn paint(brush: Brush, age: F64) {
   if play.game is none {
     paint_showcase(brush, age)

@@ -24,11 +24,11 @@ pub view Stage() {
 }
 
 fn animate(canvas: HTMLCanvasElement) {
-  var was_night = scene.is_night, changed_at = await Window.next_frame()
+  var painted = scene.subject, changed_at = await Window.next_frame()
   loop {
     now = await Window.next_frame()
-    if scene.is_night != was_night { changed_at = now }
-    was_night = scene.is_night
+    if scene.subject != painted { changed_at = now }
+    painted = scene.subject
     scene.paint(Brush.fitted_to(canvas) else return, (now - changed_at) / 1000.0)
   }
 }

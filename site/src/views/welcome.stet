@@ -7,6 +7,10 @@ pub view Welcome() {
     "Whirlwinds are loose in the yard, and they've stolen a hat. You can't see the wind, only scraps that show for a moment. Pin the eye of each whirlwind, and say which way it spins."
   </p>
   <FieldGuide/>
-  <p class="hint">"There are eight yards, each with fewer scraps. How few do you need?"</p>
+  <p class="hint">
+    "There are eight yards, each with fewer scraps. How few do you need?"
+    if play.best is some(best) { " Your best is {best}." }
+    if play.invitation is not none { " This link deals the same yards that its sender played." }
+  </p>
   <button class="primary large" autofocus on.click={play.start()}>"Start watching"</button>
 }

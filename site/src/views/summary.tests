@@ -1,0 +1,70 @@
+import test_tabs { BrowserTab, css, wait }
+import ../helpers { answer, eyes_in, paint_at, pin_eye, press_main_button, rows, start_game }
+
+with test_tabs
+
+// Pins every eye in the given yards, and leaves the rest empty. The helpers' course has 1, 2, 0, 2,
+// 2, 3, 1 and 1 whirls.
+fn play_through(tab: BrowserTab, pinned: [Int]) {
+  for round in 0..8 {
+    if pinned.has(round) {
+      for eye in eyes_in(round) { pin_eye(tab, eye) }
+    }
+
+    answer(tab)
+    press_main_button(tab)
+  }
+}
+
+test "a whole game ends with the fewest scraps that were read, and can be shared and looked over" {
+  set_time_limit(120s)
+  tab = start_game()
+  play_through(tab, [0, 1, 4])
+  expect tab.texts(css("hgroup")) == ["600 of 1,300 points You read the wind from 50 scraps"]
+  expect tab.texts(css(".gallery .read")) == ["400", "240", "140", "50"]
+
+  tab.click("Copy a challenge")
+  [title, result, link] = (tab.copied() else "").lines() else panic("not three lines")
+  expect title == "Find the Eye of It 🌀🌀🌀🍂🌀🍂🍂🍂"
+  expect result == "600 points, and I read the wind from 50 scraps."
+  expect link.starts_with("http") and link.ends_with("/?wind=5")
+
+  tab.click("30 scraps, misread")
+  wait(2s)
+  expect rows(tab).size == 4 and rows(tab)[3] == "This yard 0 of 300"
+  for eye in eyes_in(5) {
+    expect paint_at(tab, eye.place) == if eye.spin == :clockwise { :coral } else { :teal }
+  }
+
+  tab.click("Play a new wind")
+  expect tab.texts(css("h2")) == ["400 scraps"] and tab.texts(css(".points")) == ["0 points"]
+  expect not tab.address().contains("wind")
+  tab.visit("/?wind=5")
+  expect tab.has_text(css(".panel"), "Your best is 50. This link deals the same yards")
+}
+
+test "a player who pins nothing isn't told that they read the wind" {
+  set_time_limit(120s)
+  tab = start_game()
+  play_through(tab, [])
+  expect tab.texts(css("hgroup")) == ["100 of 1,300 points The wind wins this time"]
+  expect tab.stored(:local, "fewest-scraps") is none
+}
+
+test "a worse game leaves the record alone" {
+  tab = start_game()
+  tab.store(:local, "fewest-scraps", "30")
+  pin_eye(tab, eyes_in(0)[0])
+  answer(tab)
+  tab.visit("/?wind=6")
+  expect tab.has_text(css(".panel"), "Your best is 30.")
+}
+
+test "a broken link or a damaged save still gives a game" {
+  tab = start_game()
+  tab.store(:session, "game", `{"number": 5, "round": 7}`)
+  tab.visit("/?wind={each("0", "gale", "99999999999999999999")}")
+  expect not tab.has_text(css(".panel"), "This link")
+  tab.click("Start watching")
+  expect tab.texts(css("h2")) == ["400 scraps"]
+}
