@@ -1,6 +1,11 @@
+import icons { Icon }
 import widgets/toasts
+import widgets/tooltips
+import ./rules/game { Game }
+import ./state/keys
 import ./state/play
 import ./views/guessing { Guessing }
+import ./views/help { Help }
 import ./views/ladder { Ladder }
 import ./views/revealed { Revealed }
 import ./views/stage { Stage }
@@ -8,25 +13,35 @@ import ./views/summary { Summary }
 import ./views/welcome { Welcome }
 
 view Page() {
-  <main>
+  <main on.keydown={keys.press(event)}>
     <header>
-      <h1>"Find the Eye of It"</h1>
-      if play.game is some(game) and game.stage != :finished { <Ladder playing={game}/> }
+      <div class="row">
+        <h1>"Find the Eye of It"</h1>
+        <button
+          class="ghost icon end"
+          aria-label="How to play"
+          data-tip="How to play"
+          on.click={play.open_help()}
+        >
+          <Icon name={icons.circle_question_mark}/>
+        </button>
+      </div>
+      if play.game is some(playing) and playing.stage != :finished { <Ladder playing={playing}/> }
     </header>
     <Stage/>
     <section class="panel">
-      if play.game is some(game) {
-        if game.stage == :finished {
-          <Summary finished={game}/>
-        } else if play.card is some(marked) {
-          <Revealed playing={game} marked={marked}/>
-        } else {
-          <Guessing playing={game}/>
-        }
-      } else {
-        <Welcome/>
-      }
+      if play.game is some(playing) { <Panel playing={playing}/> } else { <Welcome/> }
     </section>
+    if play.shows_help { <Help on.close={play.close_help()}/> }
     <toasts.ToastList/>
+    <tooltips.Tooltips/>
   </main>
+}
+
+view Panel(playing: Game) {
+  match playing.stage {
+    :guessing => <Guessing playing={playing}/>
+    :revealed => if play.card is some(marked) { <Revealed playing={playing} marked={marked}/> }
+    :finished => <Summary finished={playing}/>
+  }
 }

@@ -1,4 +1,5 @@
 import test_tabs { css, open_tab, wait }
+import ./helpers { answer, at, rows, start_game, tap, yard_canvas }
 
 with test_tabs
 
@@ -15,4 +16,45 @@ test "a yard can be looked at three times, one look after another" {
 
   wait(8s)
   expect tab.is_disabled("Look again")
+}
+
+test "the help holds up the look" {
+  tab = start_game()
+  wait(2s)
+  tab.click("How to play")
+  wait(20s)
+  tab.click("Back to the yard")
+  wait(5s)
+  expect tab.is_disabled("Watch the scraps…")
+  wait(1s)
+  expect tab.is_enabled("Nothing spins here")
+}
+
+test "a game that's abandoned during a look gives way to a whole new one" {
+  tab = start_game()
+  tap(tab, at(300.0, 300.0))
+  wait(5s)
+  tab.click("How to play")
+  tab.click("Abandon this game")
+  wait(7s)
+  expect rows(tab).is_empty() and tab.is_disabled("Watch the scraps…")
+  expect tab.texts(css(".looks small")) == ["2 left"]
+}
+
+test "the page fits a phone, where the look begins with the yard in sight" {
+  tab = open_tab("/")
+  tab.set_frame_rate(10)
+  tab.resize(340, 600)
+  tab.click("Start watching")
+  wait(500ms)
+  box = tab.bounding_box(yard_canvas())
+  expect box.y >= -1.0 and box.y + box.height <= 600.0
+  expect not tab.overflows_horizontally(css("html"))
+  answer(tab)
+  expect not tab.overflows_horizontally(css("html"))
+}
+
+test "random clicks and keys break nothing" {
+  set_time_limit(120s)
+  start_game().run_random_steps(60)
 }

@@ -43,3 +43,13 @@ pub fn paint_arrows(brush: Brush, place: Vector, spin: Spin, radius: F64, second
 pub fn paint_trail(brush: Brush, trail: [Vector]) {
   brush.faded(0.6, () => brush.line(trail, 4.0 * brush.zoom, chalk))
 }
+
+// The cross hairs where the keyboard will place a pin.
+pub fn paint_aim(brush: Brush, place: Vector) {
+  for quarter in 0..4 {
+    brush.at(place, pi / 2.0 * F64(quarter), () => {
+      brush.line([xy(18.0, 0.0), xy(42.0, 0.0)], 7.0, ink)
+      brush.line([xy(18.0, 0.0), xy(42.0, 0.0)], 3.0, chalk)
+    })
+  }
+}

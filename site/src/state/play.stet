@@ -47,6 +47,11 @@ pub live is_looking = @look is not none
 // The first look has to finish, so that a double press on the button before can't give an answer.
 pub live can_reveal = @is_guessing and not (@is_looking and @game?.looks_left == looks_per_yard - 1)
 
+pub var shows_help = false
+
+pub fn open_help() { @shows_help = true }
+pub fn close_help() { @shows_help = false }
+
 pub fn start() { begin(@invitation else random_number()) }
 
 pub fn start_afresh() {
@@ -59,6 +64,7 @@ fn random_number() -> Number { 1 + Random.below(course.last_number) }
 fn begin(chosen: Number) {
   @saved.set(Game(chosen))
   @recalled = none
+  @look = none
   take_look()
 }
 
@@ -101,7 +107,7 @@ pub fn go_on() {
 }
 
 task run_look {
-  run while @is_looking
+  run while @is_looking and not @shows_help
 
   var last_frame = await Window.next_frame()
   loop {

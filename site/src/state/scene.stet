@@ -6,6 +6,7 @@ import ../paint/ribbons
 import ../paint/scraps
 import ../rules/card { Card }
 import ../rules/scrap { look_seconds }
+import ./keys
 import ./pinning
 import ./play
 import ./showcase
@@ -53,6 +54,10 @@ fn paint_showcase(brush: Brush, age: F64) {
 fn paint_guessing(brush: Brush, age: F64) {
   if pinning.press is some(press) and press.held is none { pins.paint_trail(brush, press.trail) }
   for index, shown in pinning.shown_pins() { pins.paint(brush, shown, index + 1, age) }
+  if keys.aim is some(place) { pins.paint_aim(brush, place) }
+
+  // Scraps that stood still behind the help could be studied for more than their moment.
+  if play.shows_help { return }
 
   // Scraps go over the pins, so that a pin never hides the evidence.
   if play.look is some(elapsed) { scraps.paint(brush, play.yard.scraps, elapsed) }

@@ -49,6 +49,17 @@ test "the hat shows for its moment, and not before or after" {
   expect 8 <= solid_frames <= 15
 }
 
+test "opening the help doesn't freeze the scraps in sight" {
+  tab = start_game()
+  wait(4s)
+  tab.click("How to play")
+  wait(200ms)
+  now = seconds_into_look(tab)
+  showing = course.deal(wind_number, 0).scraps.filter(it => 0.35 < it.progress(now) < 0.65)
+  expect showing.size > 10
+  for it in showing { expect opacity_at(tab, it.place_at(it.progress(now))) == 0 }
+}
+
 test "a hidden tab misses none of the look" {
   tab = start_game()
   wait(2s)

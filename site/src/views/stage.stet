@@ -2,6 +2,7 @@
 import browser
 import ../paint/brush { Brush }
 import ../paint/earth
+import ../state/keys
 import ../state/pinning
 import ../state/play
 import ../state/scene
@@ -15,7 +16,10 @@ pub view Stage() {
       role="img"
       aria-label="The yard"
       on.mount={await animate(element)}
-      on.pointerdown={pinning.begin_press(event)}
+      on.pointerdown={
+        keys.hide_aim()
+        pinning.begin_press(event)
+      }
       on.pointermove={pinning.follow_press(event)}
       on.pointerup={pinning.end_press(event)}
       on.pointercancel={pinning.cancel_press()}

@@ -1,0 +1,47 @@
+import test_tabs { BrowserTab, css, wait }
+import ../helpers { at, eyes_in, head_at, rows, start_game }
+
+with test_tabs
+
+fn aim_along(tab: BrowserTab, distance: F64, backward: Str, forward: Str) {
+  for _ in 0..(distance.abs() / 25.0).round().to_int_clamped() {
+    tab.press(if distance < 0.0 { backward } else { forward })
+  }
+}
+
+test "the keyboard alone can win a yard and go on" {
+  tab = start_game()
+  eye = eyes_in(0)[0]
+  aim_along(tab, eye.place.x - 500.0, "left", "right")
+  aim_along(tab, eye.place.y - 500.0, "up", "down")
+  if eye.spin == :counterclockwise { tab.press("s") }
+  tab.press("p")
+  tab.press("r")
+  expect tab.texts(css("h2")) == ["400 scraps"]
+  wait(8s)
+  tab.press("l")
+  expect tab.texts(css(".looks small")) == ["1 left"]
+  tab.press("r")
+  expect tab.texts(css("h2")) == ["Dead center"]
+  wait(1s)
+  tab.press("enter")
+  expect tab.texts(css("h2")) == ["240 scraps"]
+}
+
+test "keys reverse and remove the pin that's aimed at, once however long they're held" {
+  tab = start_game()
+  wait(8s)
+  tab.press("s")
+  tab.key_down("p")
+  tab.key_repeat("p")
+  tab.key_up("p")
+  expect head_at(tab, at(500.0, 500.0)) == :teal
+  tab.press("p")
+  expect rows(tab) == ["1 clockwise"]
+  aim_along(tab, 75.0, "left", "right")
+  tab.press("x")
+  expect rows(tab).size == 1
+  aim_along(tab, -75.0, "left", "right")
+  tab.press("x")
+  expect rows(tab).is_empty()
+}
