@@ -29,7 +29,7 @@ main {
 
 main > header { grid-area: header; display: grid; gap: 0.6rem }
 main > header .row { gap: 0.25rem }
-h1 { margin: 0; font: italic 600 1.9rem / 1.1 var(--font-heading) }
+h1 { flex: 1; margin: 0; font: italic 600 1.9rem / 1.1 var(--font-heading) }
 
 .stage {
   grid-area: stage;

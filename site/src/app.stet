@@ -4,6 +4,7 @@ import widgets/tooltips
 import ./rules/game { Game }
 import ./state/keys
 import ./state/play
+import ./state/sound
 import ./views/guessing { Guessing }
 import ./views/help { Help }
 import ./views/ladder { Ladder }
@@ -17,14 +18,15 @@ view Page() {
     <header>
       <div class="row">
         <h1>"Find the Eye of It"</h1>
-        <button
-          class="ghost icon end"
-          aria-label="How to play"
-          data-tip="How to play"
-          on.click={play.open_help()}
+        <Tool
+          label={if sound.is_muted { "Turn the sound on" } else { "Turn the sound off" }}
+          on.click={sound.toggle()}
         >
+          <Icon name={if sound.is_muted { icons.volume_x } else { icons.volume_2 }}/>
+        </Tool>
+        <Tool label="How to play" on.click={play.open_help()}>
           <Icon name={icons.circle_question_mark}/>
-        </button>
+        </Tool>
       </div>
       if play.game is some(playing) and playing.stage != :finished { <Ladder playing={playing}/> }
     </header>
@@ -44,4 +46,8 @@ view Panel(playing: Game) {
     :revealed => if play.card is some(marked) { <Revealed playing={playing} marked={marked}/> }
     :finished => <Summary finished={playing}/>
   }
+}
+
+view Tool(label: Str, children: view(), ...button) {
+  <button class="ghost icon" aria-label={label} data-tip={label} ...>children()</button>
 }

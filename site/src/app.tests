@@ -58,3 +58,11 @@ test "random clicks and keys break nothing" {
   set_time_limit(120s)
   start_game().run_random_steps(60)
 }
+
+test "the sound stays off after a reload" {
+  tab = start_game()
+  tab.click("Turn the sound off")
+  tab.reload()
+  tab.click("Turn the sound on")
+  expect tab.is_visible("Turn the sound off")
+}

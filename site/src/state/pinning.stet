@@ -8,6 +8,7 @@ import ../rules/pin { Pin }
 import ../rules/vector { Vector }
 import ../rules/wind { Spin }
 import ./play
+import ./sound
 
 // The spin that a tap gives to a new pin.
 pub var spin = Spin.clockwise
@@ -20,7 +21,9 @@ pub fn choose_spin(chosen: Spin) { @spin = chosen }
 // Any other change ends a press, since it may have renumbered the pin that's held.
 pub fn apply(change: PinChange) {
   @press = none
-  if not play.change_pins(change) and change is :add(_) and play.is_guessing {
+  if play.change_pins(change) {
+    sound.knock()
+  } else if change is :add(_) and play.is_guessing {
     toasts.show("You have only {most_pins} pins. Move one, or take one out.")
   }
 }

@@ -7,6 +7,7 @@ import ../rules/game { Game, PinChange, looks_per_yard }
 import ../rules/pin { Pin }
 import ../rules/ribbon
 import ../rules/scrap { look_seconds }
+import ./sound
 
 const settling_seconds = 0.7
 
@@ -97,6 +98,7 @@ pub fn reveal_wind() {
   eyes = @yard.weather.eyes
   if not (@can_reveal and update(it => it.reveal(eyes))) { return }
   @look = none
+  if @card is some(marked) { sound.announce(marked.is_read()) }
   if @game?.fewest_scraps() is some(scraps) {
     @record.change(it => it = min(it else scraps, scraps))
   }
@@ -117,5 +119,15 @@ task run_look {
     seconds = (@look else return) + min(now - last_frame, 100.0) / 1000.0
     last_frame = now
     @look = if seconds < look_seconds { seconds } else { none }
+  }
+}
+
+// A hidden tab's look stands still, so its wind has to stop too.
+task sound_the_wind {
+  restart on @is_looking, @shows_help, sound.is_muted
+
+  loop {
+    sound.set_blowing(@is_looking and not @shows_help and Window.is_visible())
+    await Window.wait_for(["visibilitychange"])
   }
 }
