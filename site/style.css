@@ -19,10 +19,10 @@ body {
 
 /* The yard is as large as the window allows, with the header and the panel beside it. */
 main {
-  --yard-size: min(100dvh - 3rem, 100vw - 30rem, 64rem);
+  --yard-size: min(100dvh - 3rem, max(100vw - 30rem, 46vw), 64rem);
   display: grid;
-  grid-template: "stage header" auto "stage panel" 1fr / var(--yard-size) 24rem;
-  gap: 1.25rem 2.5rem;
+  grid-template: "stage header" auto "stage panel" 1fr / var(--yard-size) minmax(0, 24rem);
+  gap: 1.25rem min(2.5rem, 3vw);
   justify-content: center;
   padding: max(1.5rem, (100dvh - var(--yard-size)) / 2) 1.5rem 1.5rem;
 }
@@ -125,5 +125,5 @@ h1 { flex: 1; margin: 0; font: italic 600 1.9rem / 1.1 var(--font-heading) }
   h1 { font-size: 1.4rem }
   .panel { gap: 0.7rem }
   .panel h2 { font-size: 1.6rem }
-  .panel .primary:enabled { position: sticky; bottom: 0.75rem }
+  .panel .large:enabled { position: sticky; bottom: 0.75rem; box-shadow: 0 0.5rem 0.4rem 0.7rem #16110e }
 }

@@ -1,7 +1,7 @@
 // What the reveal writes over the ribbons: the eyes, the decoys, and how each pin did.
 import browser
 import math { pi }
-import ../rules/card { Card, Mark }
+import ../rules/card { Mark }
 import ../rules/ground
 import ../rules/survey { Eye, Parting }
 import ../rules/vector { Vector }
@@ -13,7 +13,7 @@ import ./pins { chalk, color_of, ink }
 const backing = "rgb(10 16 34 / 0.86)"
 const decoy_color = "#cfd6ea"
 
-pub fn paint(brush: Brush, shown: Weather, marked: Card, seconds: F64) {
+pub fn paint(brush: Brush, shown: Weather, marks: [Mark], seconds: F64) {
   for parting in shown.partings { paint_parting(brush, parting) }
   for bend in shown.bends { paint_bend(brush, bend) }
   for eye in shown.eyes { paint_eye(brush, eye, seconds) }
@@ -21,7 +21,7 @@ pub fn paint(brush: Brush, shown: Weather, marked: Card, seconds: F64) {
     paint_label(brush, eye.place, 56.0, wording.whirl_name(whirl), color_of(eye.spin))
   }
 
-  for index, mark in marked.marks { paint_mark(brush, mark, index + 1, shown.eyes) }
+  for index, mark in marks { paint_mark(brush, mark, index + 1, shown.eyes) }
 }
 
 fn paint_eye(brush: Brush, eye: Eye, seconds: F64) {

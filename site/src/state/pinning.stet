@@ -33,7 +33,9 @@ fn place_of(event: PointerEvent) -> Vector {
 }
 
 pub fn begin_press(event: PointerEvent) {
-  if not play.is_guessing or event.button != 0 or @press is not none { return }
+  // A second finger is ignored. But if the same pointer comes down again, its release was lost.
+  is_busy = @press is not none and event.id != @pressing_pointer
+  if not play.is_guessing or event.button != 0 or is_busy { return }
   @press = Gesture(place_of(event), play.pins, brush.zoom_at(event.width))
   @pressing_pointer = event.id
 }

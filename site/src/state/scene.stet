@@ -30,8 +30,10 @@ task hide_tracks {
   @shows_tracks = false
 }
 
-// `age` is how many seconds it's been since the subject changed.
-pub fn paint(brush: Brush, age: F64) {
+// `elapsed` is how many seconds it's been since the subject changed.
+pub fn paint(brush: Brush, elapsed: F64) {
+  // For someone who asks for less motion, everything but a look's scraps holds still.
+  age = if showcase.prefers_calm() { 2.0 * unroll_seconds } else { elapsed }
   if play.game is none {
     paint_showcase(brush, age)
   } else if play.card is some(marked) {
@@ -45,6 +47,7 @@ fn paint_showcase(brush: Brush, age: F64) {
   if showcase.shows_ribbons {
     ribbons.paint(brush, showcase.ribbons, age / unroll_seconds, age)
     brush.faded(age, () => ribbons.paint_hat(brush, showcase.ribbons, age))
+    brush.faded(2.0 * (age - 1.1), () => answers.paint(brush, showcase.sample.weather, [], age))
   } else {
     brush.faded(1.0 - age, () => ribbons.paint(brush, showcase.ribbons, 1.0, age + 6.0))
     scraps.paint(brush, showcase.sample.scraps, age.floor_mod(look_seconds))
@@ -74,5 +77,5 @@ fn paint_reveal(brush: Brush, marked: Card, age: F64) {
   }
 
   for index, mark in marked.marks { pins.paint_head(brush, mark.pin, index + 1) }
-  brush.faded(2.0 * (age - 1.1), () => answers.paint(brush, play.yard.weather, marked, age))
+  brush.faded(2.0 * (age - 1.1), () => answers.paint(brush, play.yard.weather, marked.marks, age))
 }

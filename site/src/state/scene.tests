@@ -1,5 +1,5 @@
 // These read the canvas back, and compare it with the yard that was dealt.
-import test_tabs { BrowserTab, css, wait }
+import test_tabs { BrowserTab, css, open_blank_tab, wait }
 import ../helpers {
   answer, paint_at, pixel, press_main_button, start_game, wind_number, yard_canvas,
 }
@@ -87,4 +87,19 @@ test "the reveal draws this yard's ribbons, and on request the scraps' tracks" {
   press_main_button(tab)
   answer(tab)
   expect not tab.is_checked("Show what the scraps told you")
+}
+
+test "for someone who asks for less motion, the first screen holds still" {
+  tab = open_blank_tab()
+  tab.set_frame_rate(10)
+  tab.set_reduced_motion(true)
+  tab.visit("/")
+  wait(500ms)
+  before = opacities_across(tab)
+  wait(7s)
+  expect before.any(opacity => opacity > 0) and opacities_across(tab) == before
+}
+
+fn opacities_across(tab: BrowserTab) -> List<Int> {
+  List.filled_by(30, i => opacity_at(tab, Vector { x: 30.0 * F64(i + 1), y: 500.0 }))
 }

@@ -9,14 +9,17 @@ pub live sample = sample_yard()
 pub live ribbons = ribbon.weave(@sample.weather)
 
 fn sample_yard() -> Yard {
-  var rng = random.new(25)
+  var rng = random.new(38)
   Yard(edit rng, 2, 400)
 }
 
 pub var shows_ribbons = true
+var is_calm = prefers_calm()
+
+pub fn prefers_calm() -> Bool { Window.matches_media("(prefers-reduced-motion: reduce)") }
 
 task take_turns {
-  run while play.game is none
+  run while play.game is none and not @is_calm
 
   loop {
     @shows_ribbons = true
