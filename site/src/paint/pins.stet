@@ -31,13 +31,18 @@ pub fn paint_head(brush: Brush, shown: Pin, number: Int) {
 
 // Two arrows that chase each other round a place.
 pub fn paint_arrows(brush: Brush, place: Vector, spin: Spin, radius: F64, seconds: F64) {
-  arc = List.filled_by(9, i => Vector.polar(spin.sign * 0.26 * F64(i), radius))
-  for half in 0..2 {
-    brush.at(place, spin.sign * 1.6 * seconds + pi * F64(half), () => {
+  arc = arrow_path(spin, radius, seconds)
+  for angle in [0.0, pi] {
+    brush.at(place, angle, () => {
       brush.arrow(arc, 7.5, ink)
       brush.arrow(arc, 3.5, color_of(spin))
     })
   }
+}
+
+// One arrow, from its tail to its head.
+fn arrow_path(spin: Spin, radius: F64, seconds: F64) -> List<Vector> {
+  List.filled_by(9, i => Vector.polar(spin.sign * (1.6 * seconds + 0.26 * F64(i)), radius))
 }
 
 pub fn paint_trail(brush: Brush, trail: [Vector]) {
