@@ -1,8 +1,9 @@
 // Steps that the page's tests share. Places are in the yard's units.
-import test_tabs { BrowserTab, css, open_blank_tab, wait }
+import test_tabs { BrowserTab, TestColor, css, open_blank_tab, wait }
 import ./rules/course { Round }
 import ./rules/survey { Eye }
 import ./rules/vector { Vector }
+import ./rules/wind { Spin }
 
 pub const wind_number = 5
 
@@ -60,7 +61,14 @@ pub type Paint = nothing | coral | teal | other
 // What the upper canvas has at a place.
 pub fn paint_at(tab: BrowserTab, place: Vector) -> Paint {
   target = pixel(tab, place)
-  color = tab.color_at(yard_canvas(), target.x, target.y)
+  paint_of(tab.color_at(yard_canvas(), target.x, target.y))
+}
+
+pub fn paint_for(spin: Spin) -> Paint {
+  if spin == :clockwise { :coral } else { :teal }
+}
+
+pub fn paint_of(color: TestColor) -> Paint {
   if color.a < 20 { return :nothing }
   if color.r > 200 and color.r > color.g + 60 { return :coral }
   if color.b > 150 and color.g > color.r + 60 { :teal } else { :other }

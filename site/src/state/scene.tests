@@ -1,7 +1,8 @@
 // These read the canvas back, and compare it with the yard that was dealt.
 import test_tabs { BrowserTab, css, open_blank_tab, wait }
 import ../helpers {
-  answer, paint_at, pixel, press_main_button, start_game, wind_number, yard_canvas,
+  answer, paint_at, paint_for, pin_eye, pixel, press_main_button, start_game, wind_number,
+  yard_canvas,
 }
 import ../rules/course
 import ../rules/vector { Vector }
@@ -87,6 +88,28 @@ test "the reveal draws this yard's ribbons, and on request the scraps' tracks" {
   press_main_button(tab)
   answer(tab)
   expect not tab.is_checked("Show what the scraps told you")
+}
+
+test "the reveal colors each whirl by its spin, marks each decoy, and ties a pin to its own eye" {
+  tab = start_game()
+  answer(tab)
+  press_main_button(tab)
+  shown = course.deal(wind_number, 1).weather
+  pin_eye(tab, shown.eyes[1], off_by: Vector { y: -90.0 })
+  answer(tab)
+  for eye in shown.eyes {
+    paints = List.filled_by(40, i => paint_at(tab, eye.place + Vector { x: 44.0 + F64(i) }))
+    expect paints.has(paint_for(eye.spin)) and not paints.has(paint_for(eye.spin.reversed()))
+  }
+
+  // Only the dark disc of a marker covers so much ground, and only the tie is white.
+  for decoy in shown.decoys() {
+    expect [0.0, 2.0, 4.0].all(angle => opacity_at(tab, decoy + Vector.polar(angle, 20.0)) > 210)
+  }
+
+  on_tie = pixel(tab, shown.eyes[1].place + Vector { y: -50.0 })
+  color = tab.color_at(yard_canvas(), on_tie.x, on_tie.y)
+  expect min(color.r, color.g) > 200
 }
 
 test "for someone who asks for less motion, the first screen holds still" {

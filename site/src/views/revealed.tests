@@ -1,15 +1,11 @@
 import test_tabs { css, wait }
 import ../helpers {
-  Paint, answer, at, eyes_in, head_at, paint_at, pin_eye, press_main_button, rows, start_game, tap,
-  wind_number,
+  answer, at, eyes_in, head_at, paint_at, paint_for, pin_eye, press_main_button, rows, start_game,
+  tap, wind_number,
 }
 import ../rules/survey { Eye }
 
 with test_tabs
-
-fn paint_of(eye: Eye) -> Paint {
-  if eye.spin == :clockwise { :coral } else { :teal }
-}
 
 test "every pin and whirl is accounted for, and the points add up over the yards" {
   tab = start_game()
@@ -46,9 +42,9 @@ test "the reveal marks the eye where it is, and pins can't be changed after it" 
   wait(8s)
   expect paint_at(tab, eye.place) == :nothing
   answer(tab)
-  expect paint_at(tab, eye.place) == paint_of(eye)
+  expect paint_at(tab, eye.place) == paint_for(eye.spin)
   tap(tab, eye.place + at(80.0, 0.0))
-  expect head_at(tab, eye.place + at(80.0, 0.0)) == paint_of(eye)
+  expect head_at(tab, eye.place + at(80.0, 0.0)) == paint_for(eye.spin)
   tab.reload()
   expect rows(tab) == ["1 Whirl A 1.6 m from the eye +56", "This yard 56 of 100"]
 }

@@ -1,5 +1,8 @@
 import test_tabs { BrowserTab, css, wait }
-import ../helpers { answer, eyes_in, paint_at, pin_eye, press_main_button, rows, start_game }
+import ../helpers {
+  answer, eyes_in, paint_at, paint_for, paint_of, pin_eye, press_main_button, rows, start_game,
+}
+import ../rules/vector { Vector }
 
 with test_tabs
 
@@ -13,6 +16,20 @@ fn play_through(tab: BrowserTab, pinned: [Int]) {
 
     answer(tab)
     press_main_button(tab)
+  }
+}
+
+// Each of the yard's eyes has ribbons of its own color close by.
+fn expect_thumbnail(tab: BrowserTab, round: Int) {
+  canvas = css(".gallery button:nth-child({round + 1}) canvas")
+  scale = tab.bounding_box(canvas).width / 1000.0
+  for eye in eyes_in(round) {
+    paints = List.filled_by(12, i => {
+      place = (eye.place + Vector.polar(F64(i), 35.0 + 3.0 * F64(i))) * scale
+      paint_of(tab.color_at(canvas, place.x, place.y))
+    })
+
+    expect paints.has(paint_for(eye.spin))
   }
 }
 
@@ -32,9 +49,9 @@ test "a whole game ends with the fewest scraps that were read, and can be shared
   tab.click("30 scraps, misread")
   wait(2s)
   expect rows(tab).size == 4 and rows(tab)[3] == "This yard 0 of 300"
-  for eye in eyes_in(5) {
-    expect paint_at(tab, eye.place) == if eye.spin == :clockwise { :coral } else { :teal }
-  }
+  for eye in eyes_in(5) { expect paint_at(tab, eye.place) == paint_for(eye.spin) }
+
+  for round in 0..8 { expect_thumbnail(tab, round) }
 
   tab.click("Play a new wind")
   expect tab.texts(css("h2")) == ["400 scraps"] and tab.texts(css(".points")) == ["0 points"]
