@@ -26,7 +26,7 @@ pub view Help(on.close) {
       <shortcuts.Sheet class="wide-only" commands={keys.commands}/>
     </div>
     <footer>
-      if play.game is not none {
+      if play.game is some(playing) and playing.stage != :finished {
         <button
           class="ghost"
           on.click={
