@@ -66,3 +66,14 @@ test "the sound stays off after a reload" {
   tab.click("Turn the sound on")
   expect tab.is_visible("Turn the sound off")
 }
+
+test "the game can be played when the browser won't save it" {
+  tab = open_tab("/")
+  tab.set_frame_rate(10)
+  tab.set_storage_full(true)
+  tab.click("Start watching")
+  tap(tab, at(300.0, 300.0))
+  expect rows(tab) == ["1 clockwise"]
+  answer(tab)
+  expect tab.is_visible("Next yard: 240 scraps")
+}

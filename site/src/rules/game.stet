@@ -70,6 +70,7 @@ pub fn in_yard(place: Vector) -> Vector { ground.nearest_inside(place, pin_margi
 
 // Returns false if the yard has been marked already.
 pub fn Game.reveal(edit self, eyes: [Eye]) -> ignorable Bool {
+  claim identical(self, Game { ..old self, cards: @cards, stage: @stage })
   claim if old @stage == :guessing {
     identical(@cards, old @cards + [card.mark(old @pins, eyes)])
   } else {
@@ -85,6 +86,7 @@ pub fn Game.reveal(edit self, eyes: [Eye]) -> ignorable Bool {
 // Returns false unless a yard has just been revealed.
 pub fn Game.go_on(edit self) -> ignorable Bool {
   claim identical(@cards, old @cards)
+  claim if old @stage == :revealed { @stage != :revealed } else { identical(self, old self) }
 
   if @stage != :revealed { return false }
   if Round.of(@round + 1) is some(round) {
