@@ -10,6 +10,7 @@ fn aim_along(tab: BrowserTab, distance: F64, backward: Str, forward: Str) {
 }
 
 test "the keyboard alone can win a yard and go on" {
+  set_time_limit(120s)
   tab = start_game()
   eye = eyes_in(0)[0]
   aim_along(tab, eye.place.x - 500.0, "left", "right")

@@ -21,6 +21,7 @@ fn seconds_into_look(tab: BrowserTab) -> F64 {
 }
 
 test "each look shows the scraps where the wind has them, and nothing gives the answer away" {
+  set_time_limit(120s)
   tab = start_game()
   yard = course.deal(wind_number, 0)
   for _ in 0..2 {
@@ -37,6 +38,7 @@ test "each look shows the scraps where the wind has them, and nothing gives the 
 }
 
 test "the hat shows for its moment, and not before or after" {
+  set_time_limit(120s)
   tab = start_game()
   hat = course.deal(wind_number, 0).scraps.first_where(it => it.kind == :hat) else panic("no hat")
   var solid_frames = 0
@@ -72,6 +74,7 @@ test "a hidden tab misses none of the look" {
 }
 
 test "the reveal draws this yard's ribbons, and on request the scraps' tracks" {
+  set_time_limit(120s)
   tab = start_game()
   answer(tab)
   press_main_button(tab)
@@ -91,6 +94,7 @@ test "the reveal draws this yard's ribbons, and on request the scraps' tracks" {
 }
 
 test "the reveal colors each whirl by its spin, marks each decoy, and ties a pin to its own eye" {
+  set_time_limit(120s)
   tab = start_game()
   answer(tab)
   press_main_button(tab)

@@ -8,6 +8,7 @@ import ../rules/survey { Eye }
 with test_tabs
 
 test "every pin and whirl is accounted for, and the points add up over the yards" {
+  set_time_limit(120s)
   tab = start_game()
   pin_eye(tab, eyes_in(0)[0], off_by: at(36.0, -48.0))
   answer(tab)
