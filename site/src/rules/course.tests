@@ -1,3 +1,7 @@
+import codec
+import sha256 { Sha256 }
+import ./vector { Vector }
+
 test "a number always deals the same yard, and the next number another" (round: Round) {
   expect deal(41, round) == deal(41, round)
   expect deal(41, round).weather != deal(42, round).weather
@@ -12,3 +16,70 @@ test "some courses have a yard where nothing spins, and some don't" {
   with_calm = List.filled_by(100, i => whirl_counts(i + 1)).count(counts => counts.has(0))
   expect 40 < with_calm < 80
 }
+
+// Links have been sent, so these answers were recorded from the game as it was first released. If
+// one fails, old links would deal other yards. Undo the change, or give the new dealing a link of
+// its own, but don't record them again.
+test "a link's eyes are where they have always been" {
+  eyes = List.filled_by(rounds, round => {
+    deal(5, round).weather.eyes.map(eye => "{spell(eye.place)} {eye.spin.name}").join(", ")
+  })
+
+  expect eyes == [
+    "236.71 727.38 clockwise",
+    "263.37 406.84 counterclockwise, 589.49 748.97 counterclockwise",
+    "",
+    "208.32 313.74 counterclockwise, 723.61 370.63 clockwise",
+    "260.66 255.16 counterclockwise, 603.90 588.38 clockwise",
+    "716.73 187.31 clockwise, 168.33 654.07 clockwise, 717.18 651.13 clockwise",
+    "493.99 332.97 clockwise",
+    "166.37 471.29 counterclockwise",
+  ]
+}
+
+test "a link deals the winds that it always has" {
+  set_time_limit(120s)
+  expect fingerprint(spell_weather) == "82ecdc8567b2d015"
+}
+
+test "a link deals the scraps that it always has" {
+  set_time_limit(120s)
+  expect fingerprint(spell_scraps) == "c8bb04b98d2f7902"
+}
+
+// It covers 200 courses from the first to the last, so that it meets winds that are seldom thrown
+// away.
+fn fingerprint(spell_yard: fn(Yard) -> Text) -> Text {
+  var hash = Sha256()
+  for number in List.filled_by(199, i => 1 + 5000 * i) + [last_number] {
+    for round in 0..rounds { hash.add("{spell_yard(deal(number, round))}\n") }
+  }
+
+  codec.hex(hash.digest()[..8])
+}
+
+fn spell_weather(dealt: Yard) -> Text {
+  shown = dealt.weather
+  gusts = List.filled_by(25, i => {
+    shown.wind.velocity_at(Vector { x: F64(i % 5), y: F64(i / 5) } * 250.0)
+  })
+
+  (
+    gusts.map(spell)
+      + shown.eyes.map(eye => "eye {spell(eye.place)} {eye.spin.name}")
+      + shown.partings.map(parting => "parting {spell(parting.place)}")
+      + shown.bends.map(bend => "bend {spell(bend.place)}")
+  ).join(",")
+}
+
+fn spell_scraps(dealt: Yard) -> Text {
+  dealt.scraps
+    .map(it => {
+      places = [0.0, 0.5, 1.0].map(progress => spell(it.place_at(progress))).join(" ")
+      "{it.kind.name} {it.appears.to_fixed(4)} {it.kind.seconds().to_fixed(4)} {places}"
+    })
+    .join(",")
+}
+
+// Places are rounded to a fifth of a millimeter, so that a sum may be done in another order.
+fn spell(place: Vector) -> Text { "{place.x.to_fixed(2)} {place.y.to_fixed(2)}" }
