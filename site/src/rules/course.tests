@@ -12,6 +12,27 @@ test "every course can be dealt, and begins and ends with something to find" (nu
   expect whirls[..2] == [1, 2] and whirls[rounds - 1] > 0
 }
 
+// This goes by the scraps' tracks and the angles round the eye, and shares nothing with the check
+// that's made as a yard is dealt.
+test "in every yard of a course, scraps circle each whirl on three sides" (number: Number) {
+  for round in 0..rounds {
+    dealt = deal(number, round)
+    for eye in dealt.weather.eyes {
+      var quarters = Set<Int>()
+      for it in dealt.scraps {
+        middle = it.track.size / 2
+        (here, next) = (it.track[middle] - eye.place, it.track[middle + 1] - eye.place)
+        is_clockwise = (next.angle() - here.angle()).sin() > 0.0
+        if 0.6 <= here.length() / 50.0 <= 2.2 and is_clockwise == (eye.spin == :clockwise) {
+          quarters.add((here.angle().to_degrees() / 90.0).round().to_int_clamped().floor_mod(4))
+        }
+      }
+
+      expect quarters.size >= 3
+    }
+  }
+}
+
 test "some courses have a yard where nothing spins, and some don't" {
   with_calm = List.filled_by(100, i => whirl_counts(i + 1)).count(counts => counts.has(0))
   expect 40 < with_calm < 80

@@ -17,7 +17,7 @@ pub table Kind | half_ticks: Int {
 pub fn Kind.seconds(self) -> F64 { F64(2 * @half_ticks) * tick_seconds }
 
 // It shows from `appears` seconds into the look, for as long as its kind does.
-pub data Scrap { kind: Kind, appears: F64, track: List<Vector> }
+pub data Scrap { kind: Kind, appears: F64, track: List<Vector> } where track.size >= 2
 
 // A scrap that the wind carries through `place`, halfway through the time that it shows.
 pub fn Scrap.through(place: Vector, wind: Wind, kind: Kind, appears: F64) -> Scrap {

@@ -14,7 +14,9 @@ pub type ScrapCount = Int where it >= several_sides * weather.most_whirls
 
 pub type Yard { pub readonly weather: Weather, pub readonly scraps: List<Scrap> }
   // Every whirl has scraps passing on several sides during the look.
-  claim every eye in @weather.eyes { sides_passed(eye, @scraps) >= several_sides }
+  claim every eye in @weather.eyes {
+    Side.all.count(side => @scraps.any(scrap => passes(scrap, eye, side))) >= 3
+  }
   // There's one stolen hat.
   claim @scraps.count(scrap => scrap.kind == :hat) == 1
 
@@ -35,13 +37,42 @@ pub fn Yard.new(edit rng: Rng, whirls: WhirlCount, scrap_count: ScrapCount) -> Y
 
 type Side = left | right | above | below
 
+// What README.md means by passing a side. Its numbers are written out, and it leaves the helpers of
+// `side_passed` alone, so that a slip there can't change the rule too. A meter is 50 units.
+spec fn passes(scrap: Scrap, eye: Eye, side: Side) -> Bool {
+  (before, at, after) = (scrap.place_at(0.45), scrap.place_at(0.5), scrap.place_at(0.55))
+  (x, y) = (at.x - eye.place.x, at.y - eye.place.y)
+  clockwise_sweep = x * (after.y - before.y) - y * (after.x - before.x)
+  is_on_side = match side {
+    :left => x < -y.abs()
+    :right => x > y.abs()
+    :above => y <= -x.abs()
+    :below => y >= x.abs()
+  }
+
+  is_on_side
+    and 30.0 <= (x * x + y * y).sqrt() <= 110.0
+    and (if eye.spin == :clockwise { clockwise_sweep > 0.0 } else { clockwise_sweep < 0.0 })
+    and 0.0 <= scrap.appears <= 7.0 - scrap.kind.seconds()
+    and every place in scrap.track { 0.0 <= place.x <= 1000.0 and 0.0 <= place.y <= 1000.0 }
+}
+
+// So three sides take three different scraps.
+pub proof fn a_scrap_passes_one_side(scrap: Scrap, eye: Eye) {
+  claim Side.all.count(side => passes(scrap, eye, side)) <= 1
+}
+
 fn sides_passed(eye: Eye, scraps: [Scrap]) -> Int {
+  claim result <= Side.all.count(side => scraps.any(scrap => passes(scrap, eye, side)))
+
   Side.all.count(side => scraps.any(scrap => side_passed(eye, scrap) == side))
 }
 
 // A scrap counts for one side at most, which is where it is when it shows most clearly. It has to
 // be close to the eye, and going round it the way that it spins.
 fn side_passed(eye: Eye, scrap: Scrap) -> Side? {
+  claim if result is some(side) { passes(scrap, eye, side) }
+
   offset = scrap.place_at(0.5) - eye.place
   movement = scrap.place_at(0.55) - scrap.place_at(0.45)
   is_circling = offset.turn_to(movement) * eye.spin.sign > 0.0

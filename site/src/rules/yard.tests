@@ -22,6 +22,21 @@ test "a scrap doesn't count if it's far off, on top of the eye, too late or goin
   expect side_passed(Eye { ..eye, spin: :counterclockwise }, straw_at(560.0, 500.0)) is none
 }
 
+test "a scrap counts from 0.6 to 2.2 m of the eye" {
+  counted = [0.59, 0.61, 2.19, 2.21].map(meters => {
+    side_passed(eye, straw_at(500.0 + meters * ground.units_per_meter, 500.0)) is not none
+  })
+
+  expect counted == [false, true, true, false]
+}
+
+test "a scrap that goes over the fence doesn't count" {
+  passing = straw_at(560.0, 500.0)
+  outside = Vector { x: 1001.0, y: 500.0 }
+  expect side_passed(eye, passing) == Side.right
+  expect side_passed(eye, Scrap { ..passing, track: [outside] + passing.track[1..] }) is none
+}
+
 test "many scraps on one side count as one side" {
   right = [straw_at(550.0, 500.0), straw_at(570.0, 510.0), straw_at(590.0, 480.0)]
   expect sides_passed(eye, right) == 1
