@@ -22,6 +22,8 @@ pub table scraps_in(round: Round) -> ScrapCount {
 
 pub fn deal(number: Number, round: Round) -> Yard {
   claim result.scraps.size == scraps_in(round)
+  claim result.weather.eyes.size <= 3
+  claim if round is 0 | 1 | 7 { result.weather.eyes.size > 0 }
 
   var rng = random.stream(number, round)
   Yard(edit rng, whirl_counts(number)[round], scraps_in(round))

@@ -24,7 +24,13 @@ const lull_speed = 16.0
 // The least that the wind has to twist or stretch round a still place, in radians a second.
 const faintest_rate = 0.3
 
+// The whole wind blows there at less than a tenth of a millimeter a second.
+pub spec fn is_still(wind: Wind, place: Vector) -> Bool { wind.velocity_at(place).length() < 0.005 }
+
 pub fn survey(wind: Wind) -> Survey {
+  claim every eye in result.eyes { is_still(wind, eye.place) }
+  claim every parting in result.partings { is_still(wind, parting.place) }
+
   grid = sample(wind)
   slowest = slowest_places(grid)
   var found = Survey {}, seen = List<Vector>()

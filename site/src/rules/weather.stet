@@ -23,8 +23,36 @@ pub data Weather { wind: Wind, eyes: List<Eye>, partings: List<Parting>, bends: 
 // A place where the wind curves hard without going round. `heading` is the way that it blows.
 pub data Bend { place: Vector, heading: Vector, spin: Spin }
 
+// What a player can count on. The numbers are written out, so that changing a constant above can't
+// change the rule too. A meter is 50 units.
+pub spec fn is_fair(shown: Weather) -> Bool {
+  has_decoys = shown.partings.size > 0 and shown.bends.size > 0
+  has_decoys and every eye in shown.eyes {
+    survey.is_still(shown.wind, eye.place)
+      and is_circled(shown.wind, eye)
+      and 140.0 <= eye.place.x <= 860.0
+      and 140.0 <= eye.place.y <= 860.0
+      and (every parting in shown.partings { parting.place.distance_to(eye.place) >= 130.0 })
+      and (every bend in shown.bends { bend.place.distance_to(eye.place) >= 130.0 })
+  }
+}
+
+// At 16 places that are 1.3 m from the eye, the wind goes round it the way that it's said to spin.
+spec fn is_circled(wind: Wind, eye: Eye) -> Bool {
+  every step in 0..16 {
+    turns_its_way(wind, eye, Vector.polar(tau * F64(step) / 16.0, 1.0))
+  }
+}
+
+spec fn turns_its_way(wind: Wind, eye: Eye, outward: Vector) -> Bool {
+  opaque
+
+  clockwise_speed = outward.turn_to(wind.velocity_at(eye.place + outward * 65.0))
+  if eye.spin == :clockwise { clockwise_speed > 0.0 } else { clockwise_speed < 0.0 }
+}
+
 pub fn brew(edit rng: Rng, whirls: WhirlCount) -> Weather {
-  claim result.eyes.size == whirls
+  claim result.eyes.size == whirls and is_fair(result)
 
   loop {
     weather = fair_weather(propose(edit rng, whirls)) else continue
@@ -38,6 +66,8 @@ pub fn Weather.decoys(self) -> List<Vector> {
 
 // This is none if the wind has no decoy of either kind, or anything that could be argued over.
 fn fair_weather(wind: Wind) -> Weather? {
+  claim if result is some(kept) { is_fair(kept) }
+
   found = survey.survey(wind)
   weather = Weather {
     wind,
@@ -70,14 +100,21 @@ fn Weather.is_plain(self, eye: Eye) -> Bool {
 
 // Whether the wind blows briskly round an eye, and nearly in a circle.
 fn goes_round(wind: Wind, eye: Eye) -> Bool {
+  claim if result { is_circled(wind, eye) }
+
   for step in 0..16 {
-    outward = Vector.polar(tau * F64(step) / 16.0, 1.0)
-    velocity = wind.velocity_at(eye.place + outward * 65.0)
-    round_speed = outward.turn_to(velocity) * eye.spin.sign
-    if round_speed < max(35.0, 0.8 * velocity.length()) { return false }
+    if not is_brisk(wind, eye, Vector.polar(tau * F64(step) / 16.0, 1.0)) { return false }
   }
 
   true
+}
+
+fn is_brisk(wind: Wind, eye: Eye, outward: Vector) -> Bool {
+  claim if result { turns_its_way(wind, eye, outward) }
+
+  velocity = wind.velocity_at(eye.place + outward * 65.0)
+  round_speed = outward.turn_to(velocity) * eye.spin.sign
+  round_speed >= 35.0 and round_speed >= 0.8 * velocity.length()
 }
 
 // Emptier yards get more bends and a stronger meeting, so that they look no calmer than the rest.

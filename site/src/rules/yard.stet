@@ -17,6 +17,8 @@ pub type Yard { pub readonly weather: Weather, pub readonly scraps: List<Scrap> 
   claim every eye in @weather.eyes {
     Side.all.count(side => @scraps.any(scrap => passes(scrap, eye, side))) >= 3
   }
+  // The answers are eyes of the combined wind, and there are decoys of both kinds.
+  claim weather.is_fair(@weather)
   // There's one stolen hat.
   claim @scraps.count(scrap => scrap.kind == :hat) == 1
 
