@@ -17,7 +17,16 @@ pub fn mark(pins: [Pin], eyes: [Eye]) -> Card {
     identical(it.pin, pins[i]) and it.points == pairing.worth(pins[i], claimed[i], eyes)
   }
 
-  claim result.points == pairing.total(claimed, pins, eyes) + calm_bonus(pins.size, eyes.size)
+  // What the player is told about a hit is true of that pin and that whirl.
+  claim every it in result.marks {
+    if it.hit is some(hit) {
+      hit.decimeters == it.pin.decimeters_from(eyes[hit.whirl])
+        and hit.is_spin_right == (it.pin.spin == eyes[hit.whirl].spin)
+    }
+  }
+
+  spec is_calm_and_empty = pins.is_empty() and eyes.is_empty()
+  claim result.points == if is_calm_and_empty { 100 } else { pairing.total(claimed, pins, eyes) }
   claim every other: Pairing {
     if pairing.is_allowed(other, pins, eyes) {
       pairing.total(other, pins, eyes) <= pairing.total(claimed, pins, eyes)
@@ -44,11 +53,34 @@ fn calm_bonus(pins: Int, whirls: Int) -> Int {
   if pins == 0 and whirls == 0 { full_points } else { 0 }
 }
 
-pub fn Card.possible_points(self) -> Int { full_points * max(@whirls, 1) }
+pub fn Card.possible_points(self) -> Int {
+  claim result == if @whirls > 0 { 100 * @whirls } else { 100 }
+
+  full_points * max(@whirls, 1)
+}
 
 pub fn Card.is_claimed(self, whirl: Int) -> Bool { @marks.any(it => it.hit?.whirl == whirl) }
 
 // A yard is read if every whirl has a pin with the right spin, and there's no other pin.
 pub fn Card.is_read(self) -> Bool {
+  claim result
+    == (@marks.size == @whirls and every it in @marks { it.hit is some(hit) and hit.is_spin_right })
+
   @marks.size == @whirls and @marks.all(it => it.hit?.is_spin_right == true)
+}
+
+// Nobody is told that they read a yard if they missed a whirl, or if any pin was wrong.
+pub proof fn a_read_yard_has_no_mistake(pins: [Pin], eyes: [Eye]) {
+  require mark(pins, eyes).is_read()
+
+  claim pins.size == eyes.size
+  claim every it in pins {
+    any eye in eyes { it.can_claim(eye) and it.spin == eye.spin }
+  }
+
+  claim every eye in eyes {
+    any it in pins { it.can_claim(eye) and it.spin == eye.spin }
+  }
+
+  pigeonhole_in_range(mark(pins, eyes).marks, it => it.hit?.whirl else -1, 0, eyes.size)
 }

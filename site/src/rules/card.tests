@@ -1,3 +1,4 @@
+import ./course { Number, Round }
 import ./vector { Vector }
 import ./wind { Spin }
 
@@ -41,4 +42,23 @@ test "no heap of pins beats a perfect answer" (spots: [(Spot, Spin); 5], count: 
   card = mark(pins, two_eyes)
   expect card.points == card.marks.sum(it => it.points)
   expect card.points <= 200 - 30 * max(pins.size - 2, 0)
+}
+
+type Degrees = Int where 0 <= it < 360
+
+// The pairing is for the best total, so in principle it could prefer one that has a wrong spin.
+test "a dealt yard is read by pins at the very edge of their reach" (
+  number: Number,
+  round: Round,
+  angles: [Degrees; 3],
+) {
+  eyes = course.deal(number, round).weather.eyes
+  pins = List.filled_by(eyes.size, i => {
+    Pin {
+      place: eyes[i].place + Vector.polar(F64(angles[i]).to_radians(), 100.0),
+      spin: eyes[i].spin,
+    }
+  })
+
+  expect mark(pins.reversed(), eyes).is_read()
 }

@@ -25,6 +25,11 @@ pub spec fn total(pairing: [Int?], pins: [Pin], eyes: [Eye]) -> Int {
 }
 
 pub fn worth(pin: Pin, choice: Int?, eyes: [Eye]) -> Int {
+  claim if choice is none { result == -30 }
+  claim if choice is some(whirl) and 0 <= whirl < eyes.size {
+    result == pin.points_for(eyes[whirl])
+  }
+
   eye = eyes.get(choice else return stray_points) else return stray_points
   pin.points_for(eye)
 }
