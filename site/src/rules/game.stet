@@ -7,6 +7,7 @@ import ./ground
 import ./pin { Pin }
 import ./survey { Eye }
 import ./vector { Vector }
+import ./wind { Spin }
 
 // There are more pins than whirls, so the number of pins is no hint.
 pub const most_pins = 5
@@ -29,10 +30,34 @@ pub type Game {
   // Each yard is marked exactly once, and none is skipped.
   claim @cards.size == if @stage == :guessing { @round } else { @round + 1 }
   claim if @stage == :finished { @cards.size == rounds }
+  // A yard's marking is never changed or lost.
+  claim every method {
+    @number == old @number
+      and @cards.size >= old @cards.size
+      and identical(@cards[..old @cards.size], old @cards)
+  }
+  // Once the wind has been seen, the pins stay as they are for as long as that yard does.
+  claim every method {
+    if old @stage != :guessing and @round == old @round {
+      @stage != :guessing and identical(@pins, old @pins)
+    }
+  }
+  // No look is given back.
+  claim every method {
+    if @round == old @round { @looks_left <= old @looks_left }
+  }
 
 pub Game is Json
 
-pub fn Game.new(number: Number) -> Game { Game { number } }
+pub fn Game.new(number: Number) -> Game {
+  claim result.number == number and result.round == 0 and result.is_at_start_of_yard()
+
+  Game { number }
+}
+
+spec fn Game.is_at_start_of_yard(self) -> Bool {
+  @stage == :guessing and @pins.is_empty() and @looks_left == 3
+}
 
 // Returns false if there's no look to take.
 pub fn Game.take_look(edit self) -> Bool {
@@ -53,6 +78,8 @@ pub fn Game.change_pins(edit self, change: PinChange) -> Bool {
   claim if old @stage != :guessing { not result }
   claim if not result { identical(self, old self) }
   claim identical(self, Game { ..old self, pins: @pins })
+  claim if old @stage == :guessing { result == is_possible(change, old @pins) }
+  claim if result { is_made(change, old @pins, @pins) }
 
   if @stage != :guessing { return false }
   match change {
@@ -66,13 +93,44 @@ pub fn Game.change_pins(edit self, change: PinChange) -> Bool {
   true
 }
 
-pub fn in_yard(place: Vector) -> Vector { ground.nearest_inside(place, pin_margin) }
+spec fn is_possible(change: PinChange, pins: [Pin]) -> Bool {
+  match change {
+    :add(_) => pins.size < 5
+    :move(i, _) | :flip(i) | :remove(i) => 0 <= i < pins.size
+  }
+}
+
+// The change does what was asked to one pin, and leaves the others alone.
+spec fn is_made(change: PinChange, before: [Pin], after: [Pin]) -> Bool {
+  require is_possible(change, before)
+
+  match change {
+    :add(pin) => identical(after, before + [Pin { place: in_yard(pin.place), spin: pin.spin }])
+    :move(i, place) =>
+      identical(after, before.with_item_at(i, Pin { place: in_yard(place), spin: before[i].spin }))
+    :flip(i) => any spin: Spin {
+      spin != before[i].spin and identical(after, before.with_item_at(i, Pin { ..before[i], spin }))
+    }
+    :remove(i) => identical(after, before[..i] + before[i + 1..])
+  }
+}
+
+pub fn in_yard(place: Vector) -> Vector {
+  // A pin is only nudged if it's within 0.6 m of the fence, where there's never an eye.
+  claim if 30.0 <= place.x <= 970.0 and 30.0 <= place.y <= 970.0 { result == place }
+  claim if not place.x.is_nan() and not place.y.is_nan() {
+    30.0 <= result.x <= 970.0 and 30.0 <= result.y <= 970.0
+  }
+
+  ground.nearest_inside(place, pin_margin)
+}
 
 // Returns false if the yard has been marked already.
 pub fn Game.reveal(edit self, eyes: [Eye]) -> ignorable Bool {
+  claim result == (old @stage == :guessing)
   claim identical(self, Game { ..old self, cards: @cards, stage: @stage })
   claim if old @stage == :guessing {
-    identical(@cards, old @cards + [card.mark(old @pins, eyes)])
+    @stage == :revealed and identical(@cards, old @cards + [card.mark(old @pins, eyes)])
   } else {
     identical(self, old self)
   }
@@ -86,7 +144,10 @@ pub fn Game.reveal(edit self, eyes: [Eye]) -> ignorable Bool {
 // Returns false unless a yard has just been revealed.
 pub fn Game.go_on(edit self) -> ignorable Bool {
   claim identical(@cards, old @cards)
-  claim if old @stage == :revealed { @stage != :revealed } else { identical(self, old self) }
+  claim result == (old @stage == :revealed)
+  claim if not result { identical(self, old self) }
+  claim if result and old @round < 7 { @round == old @round + 1 and @is_at_start_of_yard() }
+  claim if result and old @round == 7 { identical(self, Game { ..old self, stage: :finished }) }
 
   if @stage != :revealed { return false }
   if Round.of(@round + 1) is some(round) {

@@ -30,6 +30,19 @@ test "a yard has five pins and three looks, and the next has them afresh" {
   expect game.round == 1 and game.pins.is_empty() and game.looks_left == 3
 }
 
+test "pins can't be changed once the wind has been seen, even after the last yard" {
+  var game = Game(1)
+  for _ in 1..rounds { play(edit game, [], [eye]) }
+  expect game.change_pins(:add(good_pin))
+  game.reveal([eye])
+  changes: List<PinChange> = [:add(good_pin), :move(0, Vector {}), :flip(0), :remove(0)]
+  for stage in [Stage.revealed, :finished] {
+    for change in changes { expect not game.change_pins(change) }
+    expect game.stage == stage and game.pins == [good_pin] and not game.take_look()
+    game.go_on()
+  }
+}
+
 test "the fewest scraps are those of the last yard that was read and had a whirl" {
   var game = Game(1)
   play(edit game, [], [eye])
