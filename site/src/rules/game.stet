@@ -159,12 +159,29 @@ pub fn Game.go_on(edit self) -> ignorable Bool {
   true
 }
 
-pub fn Game.points(self) -> Int { @cards.sum(it => it.points) }
-pub fn Game.possible_points(self) -> Int { @cards.sum(it => it.possible_points()) }
+pub fn Game.points(self) -> Int {
+  claim result == @cards.map(it => it.points).sum()
+
+  @cards.sum(it => it.points)
+}
+
+pub fn Game.possible_points(self) -> Int {
+  claim result == @cards.map(it => it.possible_points()).sum()
+
+  @cards.sum(it => it.possible_points())
+}
 
 // The least evidence from which the player has read a yard. A yard where nothing spins doesn't
 // count, since anyone who placed no pins would read that.
 pub fn Game.fewest_scraps(self) -> Int? {
+  claim every round, it in @cards {
+    if it.is_read() and it.whirls > 0 { result is some(fewest) and fewest <= course.scraps_in(round) }
+  }
+
+  claim if result is some(fewest) {
+    any round, it in @cards { it.is_read() and it.whirls > 0 and fewest == course.scraps_in(round) }
+  }
+
   round = try @cards.find_last_where(it => it.is_read() and it.whirls > 0)
   course.scraps_in(round)
 }

@@ -5,6 +5,7 @@ import ../rules/card { Card }
 import ../rules/course { Number, Round }
 import ../rules/game { Game, PinChange, looks_per_yard }
 import ../rules/pin { Pin }
+import ../rules/record { Record }
 import ../rules/ribbon
 import ../rules/scrap { look_seconds }
 import ./sound
@@ -15,8 +16,8 @@ const settling_seconds = 0.7
 live saved = storage.slot<Game?>("game", none, area: :session)
 
 // The fewest scraps from which anyone at this browser has read a yard.
-live record = storage.slot<Int?>("fewest-scraps", none)
-pub live best = @record.value
+live saved_record = storage.slot<Record?>("fewest-scraps", none)
+pub live best = @saved_record.value
 
 // The course that a friend's link asks for. It sets aside a game of any other course.
 pub live invitation = Number.of(router.query("wind")?.to_int() else 0)
@@ -99,8 +100,8 @@ pub fn reveal_wind() {
   if not (@can_reveal and update(it => it.reveal(eyes))) { return }
   @look = none
   if @card is some(marked) { sound.announce(marked.is_read()) }
-  if @game?.fewest_scraps() is some(scraps) {
-    @record.change(it => it = min(it else scraps, scraps))
+  if @game is some(played) and played.fewest_scraps() is not none {
+    @saved_record.change(it => it = record.after(it, played))
   }
 }
 

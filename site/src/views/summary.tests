@@ -38,6 +38,7 @@ test "a whole game ends with the fewest scraps that were read, and can be shared
   tab = start_game()
   play_through(tab, [0, 1, 4])
   expect tab.texts(css("hgroup")) == ["600 of 1,300 points You read the wind from 50 scraps"]
+  expect tab.has_text(css(".panel"), "Your best ever is 50.")
   expect tab.texts(css(".gallery .read")) == ["400", "240", "140", "50"]
 
   tab.click("Copy a challenge")
@@ -75,6 +76,19 @@ test "a worse game leaves the record alone" {
   answer(tab)
   tab.visit("/?wind=6")
   expect tab.has_text(css(".panel"), "Your best is 30.")
+}
+
+test "a record that no game could set isn't shown, and gives way to a real one" {
+  set_time_limit(120s)
+  tab = start_game()
+  tab.store(:local, "fewest-scraps", each("-4", "13", "gale"))
+  tab.visit("/?wind=6")
+  expect tab.has_text(css(".panel"), "How few do you need? This link")
+  tab.visit("/?wind=5")
+  pin_eye(tab, eyes_in(0)[0])
+  answer(tab)
+  tab.visit("/?wind=6")
+  expect tab.has_text(css(".panel"), "How few do you need? Your best is 400. This link")
 }
 
 test "a broken link or a damaged save still gives a game" {
