@@ -7,13 +7,14 @@ import ../rules/game { Game, PinChange, looks_per_yard }
 import ../rules/pin { Pin }
 import ../rules/record { Record }
 import ../rules/ribbon
+import ../rules/save
 import ../rules/scrap { look_seconds }
 import ./sound
 
 const settling_seconds = 0.7
 
 // It's kept for the tab, so a reload doesn't lose it, and two tabs don't share it.
-live saved = storage.slot<Game?>("game", none, area: :session)
+live saved = storage.slot<Game?>("game", none, from_text: save.read, area: :session)
 
 // The fewest scraps from which anyone at this browser has read a yard.
 live saved_record = storage.slot<Record?>("fewest-scraps", none)

@@ -71,3 +71,17 @@ test "answering during a second look doesn't cost the next yard its first" {
   wait(7s)
   expect tab.is_disabled("Watch the scraps…") and tab.texts(css(".looks small")) == ["2 left"]
 }
+
+test "a saved card that claims a whirl which its yard lacks isn't shown" {
+  tab = start_game()
+  pin_eye(tab, eyes_in(0)[0])
+  answer(tab)
+  tab.reload()
+  expect rows(tab) == ["1 Whirl A 0.0 m from the eye +100", "This yard 100 of 100"]
+  saved = tab.stored(:session, "game") else panic("the game wasn't saved")
+  tab.store(:session, "game", saved.replace(`"whirl":0`, `"whirl":2`))
+  tab.reload()
+  expect rows(tab).is_empty()
+  tab.click("Start watching")
+  expect tab.texts(css("h2")) == ["400 scraps"] and tab.texts(css(".points")) == ["0 points"]
+}

@@ -1,0 +1,94 @@
+import ./game { PinChange }
+import ./vector { Vector }
+import ./wind { Spin }
+
+type Coordinate = Int where -100 <= it <= 1100
+type Slot = Int where 0 <= it <= 5
+
+type Step =
+  | pin_anywhere(Coordinate, Coordinate, Spin)
+  | pin_near_eye(Slot, Coordinate, Spin)
+  | flip(Slot)
+  | remove(Slot)
+  | look
+  | answer
+  | go_on
+
+fn take_step(edit played: Game, step: Step) {
+  eyes = course.deal(played.number, played.round).weather.eyes
+  change: PinChange = match step {
+    :pin_anywhere(x, y, spin) => :add(Pin { place: Vector { x: F64(x), y: F64(y) } / 0.99, spin })
+    :pin_near_eye(whirl, off_by, spin) => {
+      if eyes.is_empty() { return }
+      :add(Pin { place: eyes[whirl % eyes.size].place + Vector { x: F64(off_by) / 9.0 }, spin })
+    }
+    :flip(index) => :flip(index)
+    :remove(index) => :remove(index)
+    :look => {
+      _ = played.take_look()
+      return
+    }
+    :answer => {
+      played.reveal(eyes)
+      return
+    }
+    :go_on => {
+      played.go_on()
+      return
+    }
+  }
+
+  _ = played.change_pins(change)
+}
+
+// The steps are taken again in each yard, so that every run gets to the end of a game.
+test "a game that was really played always reads back" (number: Number, steps: [Step; 8]) {
+  var played = Game(number)
+  while played.stage != :finished {
+    for step in steps[..] + [Step.answer, :go_on] { take_step(edit played, step) }
+    expect read(json.encode(played)) == some(some(played))
+  }
+}
+
+expect read("null") == some(none)
+expect read("") is none
+
+// Course 5's first yard has one whirl, which is clockwise, at about (237, 727).
+const true_mark = `{"pin": {"place": {"x": 237, "y": 727}, "spin": "clockwise"}, "hit": {"whirl": 0, "decimeters": 0, "is_spin_right": true}, "points": 100}`
+const stray_mark = `{"pin": {"place": {"x": 900, "y": 100}, "spin": "clockwise"}, "points": -30}`
+
+fn saved_with(marks: Str, points: Int, whirls: Int = 1) -> Text {
+  marked = "\{\"whirls\": {whirls}, \"marks\": [{marks}], \"points\": {points}}"
+  "\{\"number\": 5, \"stage\": \"revealed\", \"cards\": [{marked}]}"
+}
+
+test "a card is refused if it says anything that isn't so of its yard" {
+  expect read(saved_with(true_mark, 100)) is some(some(_))
+  forged = [
+    saved_with(true_mark.replace(`"whirl": 0`, `"whirl": 2`), 100),
+    saved_with(true_mark.replace(`"whirl": 0`, `"whirl": 2`), 100, whirls: 3),
+    saved_with(true_mark.replace(`"whirl": 0`, `"whirl": 999`), 100),
+    saved_with(true_mark.replace("237", "437"), 100),
+    saved_with(true_mark.replace("clockwise", "counterclockwise"), 100),
+    saved_with("{true_mark}, {true_mark}", 200),
+    saved_with(true_mark, Int.max_value()),
+    saved_with("", 100, whirls: 0),
+    saved_with(true_mark, 100).replace(`"number": 5`, `"number": 6`),
+  ]
+
+  for text in forged {
+    expect json.try_decode<Game>(text) is not none and read(text) is none
+  }
+}
+
+test "a card is refused if it has more than five pins" {
+  for count in [5, 6, 5000] {
+    text = saved_with(List.filled(count, stray_mark).join(","), -30 * count)
+    expect (read(text) is not none) == (count == 5)
+  }
+}
+
+test "a pin that's over the fence is refused" {
+  text = `{"number": 5, "pins": [{"place": {"x": 970, "y": 30}, "spin": "clockwise"}]}`
+  expect read(text) is some(some(_)) and read(text.replace("970", "1e300")) is none
+}
