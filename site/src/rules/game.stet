@@ -125,8 +125,10 @@ pub fn in_yard(place: Vector) -> Vector {
   ground.nearest_inside(place, pin_margin)
 }
 
-// Returns false if the yard has been marked already.
-pub fn Game.reveal(edit self, eyes: [Eye]) -> ignorable Bool {
+// Returns false if the yard has been marked already. It deals the yard again, which takes a few
+// milliseconds, so that no caller can have the pins marked against another.
+pub fn Game.reveal(edit self) -> ignorable Bool {
+  spec eyes = course.deal(old @number, old @round).weather.eyes
   claim result == (old @stage == :guessing)
   claim identical(self, Game { ..old self, cards: @cards, stage: @stage })
   claim if old @stage == :guessing {
@@ -135,6 +137,10 @@ pub fn Game.reveal(edit self, eyes: [Eye]) -> ignorable Bool {
     identical(self, old self)
   }
 
+  @mark_against(course.deal(@number, @round).weather.eyes)
+}
+
+fn Game.mark_against(edit self, eyes: [Eye]) -> ignorable Bool {
   if @stage != :guessing { return false }
   @cards.push(card.mark(@pins, eyes))
   @stage = :revealed
@@ -175,11 +181,15 @@ pub fn Game.possible_points(self) -> Int {
 // count, since anyone who placed no pins would read that.
 pub fn Game.fewest_scraps(self) -> Int? {
   claim every round, it in @cards {
-    if it.is_read() and it.whirls > 0 { result is some(fewest) and fewest <= course.scraps_in(round) }
+    if it.is_read() and it.whirls > 0 {
+      result is some(fewest) and fewest <= course.scraps_in(round)
+    }
   }
 
   claim if result is some(fewest) {
-    any round, it in @cards { it.is_read() and it.whirls > 0 and fewest == course.scraps_in(round) }
+    any round, it in @cards {
+      it.is_read() and it.whirls > 0 and fewest == course.scraps_in(round)
+    }
   }
 
   round = try @cards.find_last_where(it => it.is_read() and it.whirls > 0)

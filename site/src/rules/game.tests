@@ -3,7 +3,7 @@ const good_pin = Pin { place: eye.place, spin: :clockwise }
 
 fn play(edit game: Game, pins: [Pin], eyes: [Eye]) {
   for each_pin in pins { _ = game.change_pins(:add(each_pin)) }
-  game.reveal(eyes)
+  game.mark_against(eyes)
   game.go_on()
 }
 
@@ -34,7 +34,7 @@ test "pins can't be changed once the wind has been seen, even after the last yar
   var game = Game(1)
   for _ in 1..rounds { play(edit game, [], [eye]) }
   expect game.change_pins(:add(good_pin))
-  game.reveal([eye])
+  game.mark_against([eye])
   changes: List<PinChange> = [:add(good_pin), :move(0, Vector {}), :flip(0), :remove(0)]
   for stage in [Stage.revealed, :finished] {
     for change in changes { expect not game.change_pins(change) }
@@ -61,13 +61,27 @@ test "a game ends after eight yards, however often its buttons are pressed" {
   for _ in 0..rounds {
     expect game.stage == :guessing
     game.go_on()
-    game.reveal([])
-    game.reveal([])
+    game.mark_against([])
+    game.mark_against([])
     game.go_on()
   }
 
-  game.reveal([])
+  game.mark_against([])
   expect game.stage == :finished and game.points() == 800
+}
+
+test "each yard is marked against its own eyes, and only once" {
+  var game = Game(5)
+  for round in 0..rounds {
+    for whirl in course.deal(5, round).weather.eyes {
+      expect game.change_pins(:add(Pin { place: whirl.place, spin: whirl.spin }))
+    }
+
+    expect game.reveal() and not game.reveal() and game.go_on()
+  }
+
+  expect game.cards.map(it => it.points) == [100, 200, 100, 200, 200, 300, 100, 100]
+  expect game.fewest_scraps() == 12
 }
 
 test "a game reads back from JSON, unless it breaks the rules" {

@@ -15,10 +15,10 @@ type Step =
   | go_on
 
 fn take_step(edit played: Game, step: Step) {
-  eyes = course.deal(played.number, played.round).weather.eyes
   change: PinChange = match step {
     :pin_anywhere(x, y, spin) => :add(Pin { place: Vector { x: F64(x), y: F64(y) } / 0.99, spin })
     :pin_near_eye(whirl, off_by, spin) => {
+      eyes = course.deal(played.number, played.round).weather.eyes
       if eyes.is_empty() { return }
       :add(Pin { place: eyes[whirl % eyes.size].place + Vector { x: F64(off_by) / 9.0 }, spin })
     }
@@ -29,7 +29,7 @@ fn take_step(edit played: Game, step: Step) {
       return
     }
     :answer => {
-      played.reveal(eyes)
+      played.reveal()
       return
     }
     :go_on => {
@@ -43,11 +43,16 @@ fn take_step(edit played: Game, step: Step) {
 
 // The steps are taken again in each yard, so that every run gets to the end of a game.
 test "a game that was really played always reads back" (number: Number, steps: [Step; 8]) {
+  set_time_limit(120s)
   var played = Game(number)
   while played.stage != :finished {
-    for step in steps[..] + [Step.answer, :go_on] { take_step(edit played, step) }
+    for step in steps { take_step(edit played, step) }
     expect read(json.encode(played)) == some(some(played))
+    played.reveal()
+    played.go_on()
   }
+
+  expect read(json.encode(played)) == some(some(played))
 }
 
 expect read("null") == some(none)

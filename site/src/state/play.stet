@@ -97,8 +97,7 @@ pub fn take_look() {
 pub fn change_pins(change: PinChange) -> Bool { update(it => it.change_pins(change)) }
 
 pub fn reveal_wind() {
-  eyes = @yard.weather.eyes
-  if not (@can_reveal and update(it => it.reveal(eyes))) { return }
+  if not (@can_reveal and update(it => it.reveal())) { return }
   @look = none
   if @card is some(marked) { sound.announce(marked.is_read()) }
   if @game is some(played) and played.fewest_scraps() is not none {
