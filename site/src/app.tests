@@ -1,5 +1,5 @@
 import test_tabs { css, open_tab, wait }
-import ./helpers { answer, at, rows, start_game, tap, yard_canvas }
+import ./helpers { answer, at, rows, saved_game, start_game, tap, yard_canvas }
 
 with test_tabs
 
@@ -16,6 +16,13 @@ test "a yard can be looked at three times, one look after another" {
 
   wait(8s)
   expect tab.is_disabled("Look again")
+}
+
+test "without a link, each tab is dealt a course of its own" {
+  (first, second) = (open_tab("/"), open_tab("/"))
+  first.click("Start watching")
+  second.click("Start watching")
+  expect saved_game(first).number != saved_game(second).number
 }
 
 test "the help holds up the look" {

@@ -1,6 +1,8 @@
 // Steps that the page's tests share. Places are in the yard's units.
+import json
 import test_tabs { BrowserTab, TestColor, css, open_blank_tab, wait }
-import ./rules/course { Round }
+import ./rules/course { Number, Round }
+import ./rules/game { Game }
 import ./rules/survey { Eye }
 import ./rules/vector { Vector }
 import ./rules/wind { Spin }
@@ -15,6 +17,29 @@ pub fn start_game() -> BrowserTab {
   tab.visit("/?wind={wind_number}")
   tab.click("Start watching")
   tab
+}
+
+// A game in which no pin was placed, which has got to the start of a yard.
+pub fn game_at(number: Number, round: Round) -> Game {
+  var played = Game(number)
+  for _ in 0..round {
+    played.reveal()
+    played.go_on()
+  }
+
+  played
+}
+
+pub fn resume(played: Game) -> BrowserTab {
+  tab = open_blank_tab()
+  tab.set_frame_rate(10)
+  tab.store(:session, "game", json.encode(played))
+  tab.visit("/?wind={played.number}")
+  tab
+}
+
+pub fn saved_game(tab: BrowserTab) -> Game {
+  json.try_decode<Game>(tab.stored(:session, "game") else "") else panic("no game is saved")
 }
 
 pub fn at(x: F64, y: F64) -> Vector { Vector { x, y } }

@@ -44,4 +44,10 @@ test "each stray is told what fooled it" {
   ]
 }
 
+test "a hit is told its whirl, its distance, and whether its spin was wrong" {
+  marked = card.mark(pins_at([500.0]) + pins_at([102.0], spin: :counterclockwise), shown.eyes)
+  fates = marked.marks.map(mark => fate(mark, shown)).map(((title, reason)) => "{title}: {reason}")
+  expect fates == ["Whirl B: 2.0 m from the eye", "Whirl A: 0.0 m from the eye, wrong spin"]
+}
+
 expect [signed(72), signed(0), signed(-30), number(1250)] == ["+72", "0", "−30", "1,250"]

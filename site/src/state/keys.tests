@@ -46,3 +46,10 @@ test "keys reverse and remove the pin that's aimed at, once however long they're
   tab.press("x")
   expect rows(tab).is_empty()
 }
+
+test "asking for a look during one doesn't spend it" {
+  tab = start_game()
+  wait(2s)
+  tab.press("l")
+  expect tab.texts(css(".looks small")) == ["2 left"]
+}

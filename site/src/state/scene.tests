@@ -1,8 +1,8 @@
 // These read the canvas back, and compare it with the yard that was dealt.
 import test_tabs { BrowserTab, css, open_blank_tab, wait }
 import ../helpers {
-  answer, paint_at, paint_for, pin_eye, pixel, press_main_button, start_game, wind_number,
-  yard_canvas,
+  answer, game_at, resume, saved_game, paint_at, paint_for, pin_eye, pixel, press_main_button,
+  start_game, wind_number, yard_canvas,
 }
 import ../rules/course
 import ../rules/vector { Vector }
@@ -35,6 +35,41 @@ test "each look shows the scraps where the wind has them, and nothing gives the 
     expect opacity_at(tab, yard.weather.eyes[0].place) == 0
     tab.click("Look again")
   }
+}
+
+// In the last yard, twelve scraps are all that there are, so none of the evidence is left undrawn.
+test "every yard's look shows that yard's scraps, for all seven seconds" {
+  set_time_limit(120s)
+  round = each(0..8)
+  tab = resume(game_at(course.last_number, round))
+  scraps = course.deal(course.last_number, round).scraps
+  tab.click("Look again")
+  var seen = Set<Int>(), latest = 0.0
+  for _ in 0..39 {
+    wait(200ms)
+    now = seconds_into_look(tab)
+    latest = max(latest, now)
+    index = scraps.find_where(it => 0.35 < it.progress(now) < 0.65) else continue
+    expect opacity_at(tab, scraps[index].place_at(scraps[index].progress(now))) > 120
+    seen.add(index)
+  }
+
+  expect seen.size >= 12 and 6.75 < latest < 7.0
+}
+
+test "a new game shows its own first yard, whichever was being looked back at" {
+  var finished = game_at(wind_number, 7)
+  finished.reveal()
+  finished.go_on()
+  tab = resume(finished)
+  tab.click("30 scraps, misread")
+  tab.click("Play a new wind")
+  wait(4s)
+  now = seconds_into_look(tab)
+  showing =
+    course.deal(saved_game(tab).number, 0).scraps.filter(it => 0.35 < it.progress(now) < 0.65)
+  expect showing.size > 10
+  for it in showing { expect opacity_at(tab, it.place_at(it.progress(now))) > 120 }
 }
 
 test "the hat shows for its moment, and not before or after" {

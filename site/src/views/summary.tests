@@ -1,6 +1,7 @@
 import test_tabs { BrowserTab, css, wait }
 import ../helpers {
-  answer, eyes_in, paint_at, paint_for, paint_of, pin_eye, press_main_button, rows, start_game,
+  answer, game_at, resume, wind_number, eyes_in, paint_at, paint_for, paint_of, pin_eye,
+  press_main_button, rows, start_game,
 }
 import ../rules/vector { Vector }
 
@@ -67,6 +68,9 @@ test "a player who pins nothing isn't told that they read the wind" {
   play_through(tab, [])
   expect tab.texts(css("hgroup")) == ["100 of 1,300 points The wind wins this time"]
   expect tab.stored(:local, "fewest-scraps") is none
+  tab.click("Copy a challenge")
+  expect (tab.copied() else "").lines()[..2]
+    == ["Find the Eye of It 🍂🍂🌀🍂🍂🍂🍂🍂", "100 points."]
 }
 
 test "a worse game leaves the record alone" {
@@ -76,6 +80,17 @@ test "a worse game leaves the record alone" {
   answer(tab)
   tab.visit("/?wind=6")
   expect tab.has_text(css(".panel"), "Your best is 30.")
+}
+
+test "tabs that play at once keep the best of their records, whichever answers last" {
+  set_time_limit(120s)
+  (better, worse) = (resume(game_at(wind_number, 7)), resume(game_at(wind_number, 6)))
+  pin_eye(better, eyes_in(7)[0])
+  pin_eye(worse, eyes_in(6)[0])
+  for tab in each([better, worse], [worse, better]) { press_main_button(tab) }
+  expect worse.texts(css("h2")) == ["Dead center"]
+    and worse.texts(css(".ladder .read")) == ["140", "20"]
+  expect worse.stored(:local, "fewest-scraps") == "12"
 }
 
 test "a record that no game could set isn't shown, and gives way to a real one" {
