@@ -33,6 +33,8 @@ It's written in Stet, whose pages are experimental. It has been tried only in Ch
   going round the eye between 0.6 and 2.2 m from it. Decoys get such scraps too while there are any
   left, so that a cluster isn't a clue.
 - A reload keeps the game, but loses the rest of a look that's under way.
+- A saved game is set aside, and you start again, if any yard's marking isn't what its pins earn
+  there. A saved best is ignored unless it's the number of scraps in some yard.
 
 ## The rules that it keeps
 
@@ -40,26 +42,54 @@ It's written in Stet, whose pages are experimental. It has been tried only in Ch
 
 - Each pin claims at most one whirl, within its reach, and no whirl is claimed twice. No other such
   pairing has a better total, and that total is the yard's score, but for the 100 for a calm yard.
-- A closer pin never earns less, and the right spin within reach always beats the wrong one.
-  Measuring the distance is only tested.
+- A pin earns what the scale above says, for its distance to the nearest decimeter. By that distance
+  a closer pin never earns less, and the right spin within reach always beats the wrong one. A pin on
+  a decoy claims nothing. The formula for the distance between two places is only tested.
+- A yard is called read only if every whirl has a pin within reach that has its spin, and there's no
+  other pin. That every such answer is called read is only tested.
+- A game's points are the sum of its yards'. Its result is the fewest scraps of any yard that was
+  read and had a whirl, and there's none if there was no such yard. The best ever becomes the lesser
+  of itself and that result. That the page saves it is only tested.
 - Each yard has fewer scraps than the one before.
-- A game marks each of its eight yards once. Pins can't be changed after the reveal, and a yard allows
-  no more than five pins and three looks. That the page passes the right yard to be marked is only
+- A game marks each of its eight yards once, in order, against that yard's own eyes, and never changes
+  a marking. A yard starts with no pins and three looks, and allows no more than five pins.
+- Until the reveal, you can add a pin if there's room, and move, reverse or remove any that's there.
+  Each does just that to that pin, except that a pin is kept 0.6 m inside the fence. After the reveal,
+  the pins stay as they are until the next yard, or for good after the last. Turning taps, loops and
+  keys into those changes is only tested.
+
+**Checked as each yard is dealt,** with a proof that no yard that breaks these gets through:
+
+- Every whirl has scraps passing on at least three sides, as that's defined above, and each of them
+  shows inside the fence and within the look. Working out where a scrap is at a given moment is only
   tested.
+- Every answer is a place where the combined wind stands still, at least 2.8 m inside the fence. At
+  16 points that are 1.3 m from it, the wind goes round it the way that it's said to spin.
+- A yard has at most three whirls, and the first, second and last have at least one.
+- Every yard has one hat, a bend and a parting, and no decoy is within 2.6 m of an eye.
 
-**Checked on every yard** as it's dealt, with a proof that no yard can skip the check:
+That dealing always comes to an end is only tested.
 
-- Every whirl has scraps passing on at least three sides during the look, and there's one hat. Judging
-  which side a scrap passes is only tested, and so is that dealing always comes to an end.
+**Checked as a save is read:**
+
+- Every marking in a saved game is what its pins earn in its yard, with a proof that no other gets
+  through. That a game which was really played is always accepted is only tested.
+- The best ever is a count that some yard has.
+
+These catch a damaged save, but don't stop someone from writing one that could have been played.
 
 **Only tested:**
 
-- The answers are the eyes of the combined wind. They're found by a numerical search, and a wind with
-  a doubtful one is thrown away. Tests compare the search with a sweep of the whole yard on 600 winds,
-  and drop scraps to see that they circle each eye, the right way, and circle no decoy.
-- Every yard has a bend and a parting. Scraps and ribbons move with the wind.
-- What the page shows. Tests play whole games in Chromium, read back the scores, and read the canvas's
-  pixels for scraps, pins, ribbons and markers.
+- A link deals what it always has. The winds and scraps of 200 courses are compared with fingerprints
+  from the first release, in site/src/rules/course.tests. If those fail, links that have been sent
+  would deal other yards, so don't just record them again.
+- The answers are *all* the eyes of the combined wind. They're found by a numerical search, and a
+  wind with a doubtful one is thrown away. Tests compare the search with a sweep of the whole yard on
+  600 winds, and drop scraps to see that they circle each eye, the right way, and circle no decoy.
+- The formula for the wind, and that scraps and ribbons move with it.
+- What the page shows, including that it draws the yard that's marked. Tests play whole games in
+  Chromium, read back the scores, and read the canvas's pixels for scraps in all eight yards, and for
+  pins, ribbons and markers.
 
 Nobody has listened to the sound, and the difficulty hasn't been tried on players. The game depends on
 sight, so there's no way to play it with a screen reader alone.

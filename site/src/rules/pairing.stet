@@ -66,7 +66,10 @@ fn best_without(taken: [Int], pins: [Pin], eyes: [Eye]) -> Best {
   others = pins[..pins.size - 1]
   var found = best_without(taken, others, eyes).followed_by(none, stray_points)
   for whirl, eye in eyes {
+    // What's been found is always a real pairing.
     invariant is_allowed(found.pairing, pins, eyes) and avoids(found.pairing, taken)
+
+    // Its points are its total, and no pairing that's been tried so far has more.
     invariant found.points == total(found.pairing, pins, eyes)
     invariant every other: Pairing {
       if is_allowed(other, pins, eyes)

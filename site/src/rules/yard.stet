@@ -39,8 +39,8 @@ pub fn Yard.new(edit rng: Rng, whirls: WhirlCount, scrap_count: ScrapCount) -> Y
 
 type Side = left | right | above | below
 
-// What README.md means by passing a side. Its numbers are written out, and it leaves the helpers of
-// `side_passed` alone, so that a slip there can't change the rule too. A meter is 50 units.
+// What README.md means by passing a side. Its numbers and its geometry are written out, so that a
+// slip in `side_passed` can't change the rule too. A meter is 50 units.
 spec fn passes(scrap: Scrap, eye: Eye, side: Side) -> Bool {
   (before, at, after) = (scrap.place_at(0.45), scrap.place_at(0.5), scrap.place_at(0.55))
   (x, y) = (at.x - eye.place.x, at.y - eye.place.y)
