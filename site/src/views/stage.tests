@@ -1,4 +1,4 @@
-import test_tabs { BrowserTab, open_blank_tab, wait }
+import test_tabs { BrowserTab, css, open_blank_tab, wait }
 import ../helpers { yard_canvas }
 
 with test_tabs
@@ -18,4 +18,23 @@ test "a small phone that's held sideways shows the whole yard" {
   tab.click("Start watching")
   wait(500ms)
   expect shows_whole_yard(tab, 640, 360)
+}
+
+// The widths are on both sides of each one at which the layout changes.
+test "in a window of any shape, a look begins with all of a large, square yard in sight" {
+  set_time_limit(120s)
+  tab = open_blank_tab()
+  tab.set_frame_rate(2)
+  for width in [320, 640, 641, 896, 897, 1600] {
+    for height in [280, 500, 660, 1000] {
+      tab.resize(width, height)
+      tab.store(:session, "game", none)
+      tab.visit("/")
+      tab.click("Start watching")
+      wait(500ms)
+      box = tab.bounding_box(yard_canvas())
+      expect shows_whole_yard(tab, width, height) and not tab.overflows_horizontally(css("html"))
+      expect box.width.is_near(box.height, 1.0) and box.width >= 0.45 * F64(min(width, height))
+    }
+  }
 }
