@@ -121,7 +121,15 @@ h1 { flex: 1; margin: 0; font: italic 600 1.9rem / 1.1 var(--font-heading) }
     padding: 0.75rem 0.75rem 2rem;
   }
 
-  .stage { position: relative; top: 0; box-shadow: none }
+  /* A short window limits the yard too, since all of it has to be in sight during a look. */
+  .stage {
+    position: relative;
+    top: 0;
+    justify-self: center;
+    width: min(100%, 100svh - 1.5rem);
+    box-shadow: none;
+  }
+
   h1 { font-size: 1.4rem }
   .panel { gap: 0.7rem }
   .panel h2 { font-size: 1.6rem }
