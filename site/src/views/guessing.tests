@@ -73,3 +73,21 @@ test "a reload keeps the pins, and gives no looks back" {
   tab.reload()
   expect rows(tab) == ["1 clockwise"] and tab.texts(css(".looks small")) == ["2 left"]
 }
+
+test "a press that's held while the game is abandoned does nothing to the new game" {
+  tab = after_a_look()
+  tap(tab, at(200.0, 200.0))
+
+  // One press drags the pin over the fence, and the other is a tap on bare ground.
+  (from, to) = each((at(200.0, 200.0), at(1020.0, 500.0)), (at(600.0, 600.0), at(600.0, 600.0)))
+  point(tab, from)
+  tab.pointer_down()
+  point(tab, to)
+  tab.press_in("How to play", "enter")
+  tab.press_in("Abandon this game", "enter")
+  wait(8s)
+  tab.pointer_up()
+  expect rows(tab).is_empty()
+  tap(tab, at(300.0, 300.0))
+  expect head_at(tab, at(300.0, 300.0)) == :coral
+}
