@@ -36,6 +36,9 @@ pub fn Gesture.reach(edit self, place: Vector) { @trail.push(place) }
 
 // What letting go now would do. A tap on bare ground places a pin with the given spin.
 pub fn Gesture.outcome(self, pins: [Pin], spin: Spin) -> PinChange? {
+  // It never names a pin that isn't there, whatever has become of the pins since it began.
+  claim if result is some(:move(i, _) | :flip(i) | :remove(i)) { 0 <= i < pins.size }
+
   end = @trail.last() else @start
   strayed = @trail.map(place => place.distance_to(@start)).max() else 0.0
   if @held is some(index) {
