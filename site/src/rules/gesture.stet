@@ -42,9 +42,9 @@ pub fn Gesture.outcome(self, pins: [Pin], spin: Spin) -> PinChange? {
   end = @trail.last() else @start
   strayed = @trail.map(place => place.distance_to(@start)).max() else 0.0
   if @held is some(index) {
+    held_pin = try pins.get(index)
     if strayed <= tap_radius * @zoom { return :flip(index) }
     if not ground.holds(end) { return :remove(index) }
-    held_pin = try pins.get(index)
     return :move(index, held_pin.place + (end - @start))
   }
 

@@ -59,9 +59,9 @@ pub fn end_press(event: PointerEvent) {
 
 pub fn cancel_press() { @press = none }
 
-// A press that's still held when the answer is given belongs to no yard.
+// A press that's still held when the answer is given, or the game abandoned, belongs to no yard.
 task drop_late_press {
-  restart on play.is_guessing
+  restart on play.is_guessing, play.number
 
   @press = none
 }

@@ -35,7 +35,7 @@ pub live pins: List<Pin> = @game?.pins else []
 // An earlier yard that the player has chosen to see again, once the game is over.
 var recalled: Round? = none
 
-live number = @game?.number else 1
+pub live number = @game?.number else 1
 pub live round = @recalled else (@game?.round else 0)
 pub live yard = course.deal(@number, @round)
 pub live ribbons = ribbon.weave(@yard.weather)
