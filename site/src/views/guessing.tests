@@ -91,3 +91,15 @@ test "a press that's held while the game is abandoned does nothing to the new ga
   tap(tab, at(300.0, 300.0))
   expect head_at(tab, at(300.0, 300.0)) == :coral
 }
+
+test "a drag goes on when the browser rejects a palm that's resting on the yard" {
+  tab = after_a_look()
+  tap(tab, at(200.0, 200.0))
+  point(tab, at(200.0, 200.0))
+  tab.pointer_down()
+  tab.finger_down(yard_canvas(), 600.0, 600.0)
+  tab.cancel_touch()
+  point(tab, at(400.0, 400.0))
+  tab.pointer_up()
+  expect head_at(tab, at(400.0, 400.0)) == :coral
+}
