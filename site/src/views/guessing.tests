@@ -1,5 +1,7 @@
 import test_tabs { BrowserTab, css, wait }
-import ../helpers { at, head_at, pixel, point, rows, start_game, stroke, tap, yard_canvas }
+import ../helpers {
+  at, head_at, pixel, point, rows, saved_game, start_game, stroke, tap, yard_canvas,
+}
 
 with test_tabs
 
@@ -102,4 +104,29 @@ test "a drag goes on when the browser rejects a palm that's resting on the yard"
   point(tab, at(400.0, 400.0))
   tab.pointer_up()
   expect head_at(tab, at(400.0, 400.0)) == :coral
+}
+
+type Intrusion = rests | lifts | slides_and_lifts | is_canceled
+
+fn intrude(tab: BrowserTab, intrusion: Intrusion) {
+  tab.finger_down(yard_canvas(), 600.0, 600.0)
+  if intrusion == :slides_and_lifts { tab.finger_move(yard_canvas(), 50.0, 650.0) }
+  match intrusion {
+    :rests => {}
+    :lifts | :slides_and_lifts => tab.finger_up()
+    :is_canceled => tab.cancel_touch()
+  }
+}
+
+test "whatever another pointer does, a loop places the pin that it would have" {
+  intrusion = each(Intrusion.all)
+  tab = start_game()
+  point(tab, at(500.0, 320.0))
+  tab.pointer_down()
+  point(tab, at(420.0, 400.0))
+  intrude(tab, intrusion)
+  for place in [at(500.0, 480.0), at(580.0, 400.0)] { point(tab, place) }
+  tab.pointer_up()
+  expect rows(tab) == ["1 counterclockwise"]
+  expect saved_game(tab).pins[0].place.distance_to(at(500.0, 400.0)) < 1.0
 }
