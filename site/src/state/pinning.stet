@@ -57,7 +57,9 @@ pub fn end_press(event: PointerEvent) {
   }
 }
 
-pub fn cancel_press() { @press = none }
+pub fn cancel_press(event: PointerEvent) {
+  if event.id == @pressing_pointer { @press = none }
+}
 
 // A press that's still held when the answer is given, or the game abandoned, belongs to no yard.
 task drop_late_press {

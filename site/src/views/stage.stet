@@ -22,7 +22,7 @@ pub view Stage() {
       }
       on.pointermove={pinning.follow_press(event)}
       on.pointerup={pinning.end_press(event)}
-      on.pointercancel={pinning.cancel_press()}
+      on.pointercancel={pinning.cancel_press(event)}
     ></canvas>
   </div>
 }
