@@ -1,5 +1,10 @@
+import json
 import test_tabs { css, open_tab, wait }
-import ./helpers { answer, at, rows, saved_game, start_game, tap, yard_canvas }
+import ./helpers {
+  answer, at, game_at, resume, rows, saved_game, start_game, tap, wind_number, yard_canvas,
+}
+import ./rules/pin { Pin }
+import ./rules/vector { Vector }
 
 with test_tabs
 
@@ -83,4 +88,47 @@ test "the game can be played when the browser won't save it" {
   expect rows(tab) == ["1 clockwise"]
   answer(tab)
   expect tab.is_visible("Next yard: 240 scraps")
+}
+
+// A game that has all the buttons of its stage.
+fn game_in(stage: game.Stage) -> Game {
+  var played = game_at(wind_number, 7)
+  for x in [200.0, 400.0] {
+    _ = played.change_pins(:add(Pin { place: at(x, 500.0), spin: :clockwise }))
+  }
+
+  if stage != :guessing { played.reveal() }
+  if stage == :finished { played.go_on() }
+  played
+}
+
+// What a player can't get back once it's changed. A pin can always be reversed again.
+fn irreversible_part(played: Game) -> (Int, game.Stage, Int, List<Vector>) {
+  (played.round, played.stage, played.looks_left, played.pins.map(it => it.place))
+}
+
+test "a double click on any button costs no more than one click" {
+  set_time_limit(120s)
+  played = game_in(each(game.Stage.all))
+  tab = resume(played)
+  tab.set_frame_rate(2)
+  (panel, buttons) = (tab.bounding_box(css(".panel")), tab.bounding_boxes(css(".panel button")))
+  for button in buttons {
+    [once, twice] = [false, true].map(is_double => {
+      tab.store(:session, "game", json.encode(played))
+      tab.visit("/")
+      wait(1s)
+      tab.point_at(css(".panel"), button.x + 15.0 - panel.x, button.y + 15.0 - panel.y)
+      if is_double {
+        tab.double_click(css(".panel"))
+      } else {
+        tab.pointer_down()
+        tab.pointer_up()
+      }
+
+      irreversible_part(saved_game(tab))
+    }) else panic("there are two ways to click")
+
+    expect twice == once
+  }
 }
