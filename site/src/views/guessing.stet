@@ -40,7 +40,10 @@ pub view Guessing(playing: Game) {
     }
   </button>
   <ul class="rows" aria-label="Your pins" tabindex="-1">
-    for index, placed in playing.pins key index { <PinRow index={index} placed={placed}/> }
+    // The next pin mustn't inherit a removed one's buttons, or a double click would take both out.
+    for index, placed in playing.pins key (index, playing.pins.size) {
+      <PinRow index={index} placed={placed}/>
+    }
   </ul>
 }
 
