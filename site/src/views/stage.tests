@@ -1,5 +1,5 @@
-import test_tabs { BrowserTab, css, open_blank_tab, wait }
-import ../helpers { yard_canvas }
+import test_tabs { BrowserTab, css, open_blank_tab, role, wait }
+import ../helpers { rows, start_game, yard_canvas }
 
 with test_tabs
 
@@ -37,4 +37,13 @@ test "in a window of any shape, a look begins with all of a large, square yard i
       expect box.width.is_near(box.height, 1.0) and box.width >= 0.45 * F64(min(width, height))
     }
   }
+}
+
+test "a double click that closes the help places no pin in the yard behind it" {
+  tab = start_game()
+  tab.click("How to play")
+  wait(500ms)
+  tab.point_at(role(:dialog), -100.0, 200.0)
+  tab.double_click(role(:dialog))
+  expect not tab.is_visible(role(:dialog)) and rows(tab).is_empty()
 }
