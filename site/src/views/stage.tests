@@ -1,5 +1,5 @@
 import test_tabs { BrowserTab, css, open_blank_tab, role, wait }
-import ../helpers { rows, start_game, yard_canvas }
+import ../helpers { game_at, resume, rows, saved_game, start_game, wind_number, yard_canvas }
 
 with test_tabs
 
@@ -46,4 +46,26 @@ test "a double click that closes the help places no pin in the yard behind it" {
   tab.point_at(role(:dialog), -100.0, 200.0)
   tab.double_click(role(:dialog))
   expect not tab.is_visible(role(:dialog)) and rows(tab).is_empty()
+}
+
+// The yard fills this window, so it's under the pointer once the help closes or a look begins.
+test "no double click on a button goes on to press the yard" {
+  set_time_limit(120s)
+  (yards_played, labels) = each(
+    (0, ["Look again"]),
+    (0, ["How to play", "Back to the yard"]),
+    (0, ["How to play", "Abandon this game"]),
+    (0, ["Nothing spins here", "Next yard: 240 scraps"]),
+    (7, ["Nothing spins here", "See how little you need", "Play a new wind"]),
+  )
+
+  tab = resume(game_at(wind_number, yards_played))
+  tab.resize(380, 380)
+  for label in labels[..labels.size - 1] {
+    tab.click(label)
+    wait(1s)
+  }
+
+  tab.double_click(labels[labels.size - 1])
+  expect saved_game(tab).stage == :guessing and saved_game(tab).pins.is_empty()
 }
