@@ -3,6 +3,7 @@ import widgets/toasts
 import widgets/tooltips
 import ./rules/game { Game }
 import ./state/keys
+import ./state/pinning
 import ./state/play
 import ./state/sound
 import ./views/guessing { Guessing }
@@ -14,7 +15,7 @@ import ./views/summary { Summary }
 import ./views/welcome { Welcome }
 
 view Page() {
-  <main on.keydown={keys.press(event)}>
+  <main on.keydown={keys.press(event)} on.pointerup={pinning.note_release_elsewhere(event)}>
     <header>
       <div class="row">
         <h1>"Find the Eye of It"</h1>

@@ -16,6 +16,9 @@ pub var spin = Spin.clockwise
 pub var press: Gesture? = none
 var pressing_pointer = 0
 
+// How the last press that wasn't on the yard ended.
+var release_elsewhere: PointerEvent? = none
+
 pub fn choose_spin(chosen: Spin) { @spin = chosen }
 
 // Any other change ends a press, since it may have renumbered the pin that's held.
@@ -32,10 +35,20 @@ fn place_of(event: PointerEvent) -> Vector {
   Vector { x: event.x, y: event.y } * (ground.side / event.width)
 }
 
+pub fn note_release_elsewhere(event: PointerEvent) { @release_elsewhere = event }
+
+// The first half of a double click can close the help, or scroll the yard under the pointer. Stet
+// drops the second half only if it lands on a control, and a press doesn't say which half it is.
+fn is_second_half(event: PointerEvent) -> Bool {
+  first = @release_elsewhere else return false
+  moved = Vector { x: event.client_x - first.client_x, y: event.client_y - first.client_y }
+  event.time_stamp - first.time_stamp < 500.0 and moved.length() < 24.0
+}
+
 pub fn begin_press(event: PointerEvent) {
   // A second finger is ignored. But if the same pointer comes down again, its release was lost.
   is_busy = @press is not none and event.id != @pressing_pointer
-  if not play.is_guessing or event.button != 0 or is_busy { return }
+  if not play.is_guessing or event.button != 0 or is_busy or is_second_half(event) { return }
   @press = Gesture(place_of(event), play.pins, brush.zoom_at(event.width))
   @pressing_pointer = event.id
 }

@@ -21,7 +21,10 @@ pub view Stage() {
         pinning.begin_press(event)
       }
       on.pointermove={pinning.follow_press(event)}
-      on.pointerup={pinning.end_press(event)}
+      on.pointerup={
+        event.stop_propagation()
+        pinning.end_press(event)
+      }
       on.pointercancel={pinning.cancel_press(event)}
     ></canvas>
   </div>

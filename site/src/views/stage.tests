@@ -69,3 +69,18 @@ test "no double click on a button goes on to press the yard" {
   tab.double_click(labels[labels.size - 1])
   expect saved_game(tab).stage == :guessing and saved_game(tab).pins.is_empty()
 }
+
+test "the yard takes a press that's later or further off than a double click's, or follows its own" {
+  (pause, shift) = each((600ms, 0.0), (0ms, 40.0))
+  tab = start_game()
+  tab.click("How to play")
+  wait(500ms)
+  (help, yard) = (tab.bounding_box(role(:dialog)), tab.bounding_box(yard_canvas()))
+  tab.point_at(role(:dialog), -100.0, 200.0)
+  tab.pointer_down()
+  tab.pointer_up()
+  wait(pause)
+  tab.point_at(yard_canvas(), help.x - 100.0 + shift - yard.x, help.y + 200.0 - yard.y)
+  tab.double_click(yard_canvas())
+  expect rows(tab) == ["1 counterclockwise"]
+}
