@@ -1,9 +1,6 @@
 import json
 import test_tabs { css, open_tab, wait }
-import ./helpers {
-  answer, at, game_at, resume, rows, saved_game, start_game, tap, wind_number, yard_canvas,
-}
-import ./rules/pin { Pin }
+import ./helpers { answer, at, game_in, resume, rows, saved_game, start_game, tap, yard_canvas }
 import ./rules/vector { Vector }
 
 with test_tabs
@@ -88,18 +85,6 @@ test "the game can be played when the browser won't save it" {
   expect rows(tab) == ["1 clockwise"]
   answer(tab)
   expect tab.is_visible("Next yard: 240 scraps")
-}
-
-// A game that has all the buttons of its stage.
-fn game_in(stage: game.Stage) -> Game {
-  var played = game_at(wind_number, 7)
-  for x in [200.0, 400.0] {
-    _ = played.change_pins(:add(Pin { place: at(x, 500.0), spin: :clockwise }))
-  }
-
-  if stage != :guessing { played.reveal() }
-  if stage == :finished { played.go_on() }
-  played
 }
 
 // What a player can't get back once it's changed. A pin can always be reversed again.

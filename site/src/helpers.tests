@@ -2,7 +2,8 @@
 import json
 import test_tabs { BrowserTab, TestColor, css, open_blank_tab, wait }
 import ./rules/course { Number, Round }
-import ./rules/game { Game }
+import ./rules/game { Game, Stage }
+import ./rules/pin { Pin }
 import ./rules/survey { Eye }
 import ./rules/vector { Vector }
 import ./rules/wind { Spin }
@@ -27,6 +28,18 @@ pub fn game_at(number: Number, round: Round) -> Game {
     played.go_on()
   }
 
+  played
+}
+
+// A game in its last yard, with two pins, which has all the buttons of its stage.
+pub fn game_in(stage: Stage) -> Game {
+  var played = game_at(wind_number, 7)
+  for x in [200.0, 400.0] {
+    _ = played.change_pins(:add(Pin { place: at(x, 500.0), spin: :clockwise }))
+  }
+
+  if stage != :guessing { played.reveal() }
+  if stage == :finished { played.go_on() }
   played
 }
 
