@@ -29,6 +29,13 @@ pub live game: Game? = if @invitation is none or @invitation == @saved.value?.nu
   none
 }
 
+// An unfinished game that a link has set aside, and that starting the link's course would end.
+pub live set_aside: Game? = if @game is none and @saved.value?.stage != some(:finished) {
+  @saved.value
+} else {
+  none
+}
+
 pub live is_guessing = @game?.stage == some(:guessing)
 pub live pins: List<Pin> = @game?.pins else []
 
@@ -57,8 +64,10 @@ pub fn close_help() { @shows_help = false }
 
 pub fn start() { begin(@invitation else random_number()) }
 
+pub fn leave_invitation() { router.replace("?") }
+
 pub fn start_afresh() {
-  router.replace("?")
+  leave_invitation()
   begin(random_number())
 }
 

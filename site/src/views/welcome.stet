@@ -12,5 +12,13 @@ pub view Welcome() {
     if play.best is some(best) { " Your best is {best}." }
     if play.invitation is not none { " This link deals the same yards that its sender played." }
   </p>
-  <button class="primary large" autofocus on.click={play.start()}>"Start watching"</button>
+  if play.set_aside is some(unfinished) {
+    <p>"You have another game under way in this tab, at yard {unfinished.round + 1}."</p>
+    <button on.click={play.start()}>"Abandon it and play this link"</button>
+    <button class="primary large" autofocus on.click={play.leave_invitation()}>
+      "Back to your game"
+    </button>
+  } else {
+    <button class="primary large" autofocus on.click={play.start()}>"Start watching"</button>
+  }
 }

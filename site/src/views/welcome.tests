@@ -1,5 +1,5 @@
 import test_tabs { css, wait }
-import ../helpers { game_at, game_in, resume, saved_game, wind_number }
+import ../helpers { game_at, game_in, resume, rows, saved_game, wind_number }
 import ../rules/game { Stage }
 
 with test_tabs
@@ -27,4 +27,22 @@ test "at any address, only a button that says Abandon gives up a game that's und
     expect saved_game(tab).cards.size >= played.cards.size
     tab.visit(address)
   }
+}
+
+test "someone with a game under way can go back to it, or give it up for the link" {
+  tab = resume(game_in(:guessing))
+  tab.visit("/?wind=6")
+  expect tab.is_visible("You have another game under way in this tab, at yard 8.")
+  tab.click("Back to your game")
+  expect tab.texts(css("h2")) == ["12 scraps"] and rows(tab).size == 2
+  tab.visit("/?wind=6")
+  tab.click("Abandon it and play this link")
+  expect tab.texts(css("h2")) == ["400 scraps"] and saved_game(tab).number == 6
+}
+
+test "a game that's over doesn't hold up a link" {
+  tab = resume(game_in(:finished))
+  tab.visit("/?wind=6")
+  tab.click("Start watching")
+  expect saved_game(tab).number == 6
 }
