@@ -1,4 +1,4 @@
-import test_tabs { open_tab }
+import test_tabs { open_tab, role }
 
 with test_tabs
 
@@ -7,4 +7,13 @@ test "the help says which key places a pin, on a laptop that's zoomed in" {
   tab.resize(640, 360)
   tab.click("How to play")
   expect tab.is_visible("Place or reverse a pin")
+}
+
+test "the help lists every key, and fits, in a window of any width" {
+  width = each(320, 700, 1280)
+  tab = open_tab("/")
+  tab.resize(width, 600)
+  tab.click("How to play")
+  for command in keys.commands { expect tab.is_visible(command.label) }
+  expect not tab.overflows_horizontally(role(:dialog))
 }
