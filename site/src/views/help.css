@@ -7,3 +7,8 @@ footer { display: flex; flex-wrap: wrap; justify-content: end; gap: 0.5rem; marg
 @media (max-width: 48rem) {
   .columns { grid-template-columns: 1fr }
 }
+
+/* A phone has no use for the keys, but a narrow window may be a laptop's that's zoomed in. */
+@media (max-width: 48rem) and (hover: none) {
+  .keys { display: none }
+}

@@ -23,7 +23,7 @@ pub view Help(on.close) {
           "The wrong spin earns a quarter of that, and a stray pin costs {-stray_points}. A pin claims one whirl at most, and your pins are paired with whirls for your best total. If nothing spins, saying so earns {full_points}."
         </p>
       </div>
-      <shortcuts.Sheet class="wide-only" commands={keys.commands}/>
+      <div class="keys"><shortcuts.Sheet commands={keys.commands}/></div>
     </div>
     <footer>
       if play.game is some(playing) and playing.stage != :finished {

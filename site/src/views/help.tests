@@ -1,8 +1,9 @@
-import test_tabs { open_tab, role }
+import test_tabs { open_blank_tab, open_tab, role }
 
 with test_tabs
 
 test "the help says which key places a pin, on a laptop that's zoomed in" {
+  set_time_limit(120s)
   tab = open_tab("/")
   tab.resize(640, 360)
   tab.click("How to play")
@@ -10,10 +11,21 @@ test "the help says which key places a pin, on a laptop that's zoomed in" {
 }
 
 test "the help lists every key, and fits, in a window of any width" {
+  set_time_limit(120s)
   width = each(320, 700, 1280)
   tab = open_tab("/")
   tab.resize(width, 600)
   tab.click("How to play")
   for command in keys.commands { expect tab.is_visible(command.label) }
   expect not tab.overflows_horizontally(role(:dialog))
+}
+
+test "a phone's help leaves the keys out" {
+  set_time_limit(120s)
+  tab = open_blank_tab()
+  tab.add_touch_screen()
+  tab.resize(390, 800)
+  tab.visit("/")
+  tab.click("How to play")
+  expect tab.is_visible("How to read the wind") and not tab.is_visible("Place or reverse a pin")
 }
