@@ -33,6 +33,16 @@ test "in every yard of a course, scraps circle each whirl on three sides" (numbe
   }
 }
 
+// In these yards, the rest of the wind curves against a bend's own swirl, and harder.
+test "a bend is marked as curving the way that a scrap does there" {
+  (number, round) = each((942, 2), (101_234, 2), (103_012, 1))
+  shown = deal(number, round).weather
+  for bend in shown.bends {
+    (before, after) = (shown.wind.carry(bend.place, -0.01), shown.wind.carry(bend.place, 0.01))
+    expect (bend.place - before).turn_to(after - bend.place) * bend.spin.sign > 0.0
+  }
+}
+
 test "some courses have a yard where nothing spins, and some don't" {
   with_calm = List.filled_by(100, i => whirl_counts(i + 1)).count(counts => counts.has(0))
   expect 40 < with_calm < 80
