@@ -27,7 +27,8 @@ pub data Bend { place: Vector, heading: Vector, spin: Spin }
 // change the rule too. A meter is 50 units.
 pub spec fn is_fair(shown: Weather) -> Bool {
   has_decoys = shown.partings.size > 0 and shown.bends.size > 0
-  has_decoys and every eye in shown.eyes {
+  are_decoys_true = every bend in shown.bends { curves_its_way(shown.wind, bend) }
+  has_decoys and are_decoys_true and every eye in shown.eyes {
     survey.is_still(shown.wind, eye.place)
       and is_circled(shown.wind, eye)
       and 140.0 <= eye.place.x <= 860.0
@@ -35,6 +36,12 @@ pub spec fn is_fair(shown: Weather) -> Bool {
       and (every parting in shown.partings { parting.place.distance_to(eye.place) >= 130.0 })
       and (every bend in shown.bends { bend.place.distance_to(eye.place) >= 130.0 })
   }
+}
+
+// A step downwind of a bend, the whole wind hasn't turned against the way that it's said to curve.
+spec fn curves_its_way(wind: Wind, bend: Bend) -> Bool {
+  clockwise_turn = wind.velocity_at(bend.place).turn_to(wind.velocity_at(bend.place + bend.heading))
+  if bend.spin == :clockwise { not (clockwise_turn < 0.0) } else { not (clockwise_turn > 0.0) }
 }
 
 // At 16 places that are 1.3 m from the eye, the wind goes round it the way that it's said to spin.
