@@ -43,7 +43,7 @@ fn paint_parting(brush: Brush, parting: Parting) {
   paint_label(brush, parting.place, 44.0, "parting", decoy_color)
 }
 
-// The arrow swerves as the wind does, to its left for a clockwise swirl and then to its right.
+// The arrow swerves as the wind does, to its left for a clockwise bend and then to its right.
 fn paint_bend(brush: Brush, bend: weather.Bend) {
   swerve = List.filled_by(13, i => {
     along = F64(i - 6) / 6.0

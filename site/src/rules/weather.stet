@@ -40,6 +40,8 @@ pub spec fn is_fair(shown: Weather) -> Bool {
 
 // A step downwind of a bend, the whole wind hasn't turned against the way that it's said to curve.
 spec fn curves_its_way(wind: Wind, bend: Bend) -> Bool {
+  opaque
+
   clockwise_turn = wind.velocity_at(bend.place).turn_to(wind.velocity_at(bend.place + bend.heading))
   if bend.spin == :clockwise { not (clockwise_turn < 0.0) } else { not (clockwise_turn > 0.0) }
 }
@@ -90,12 +92,21 @@ fn fair_weather(wind: Wind) -> Weather? {
 
 // A swirl that has no still place near it only bends the wind.
 fn bends_in(wind: Wind, still_places: [Vector]) -> List<Bend> {
+  claim every bend in result { curves_its_way(wind, bend) }
+
   wind.swirls
     .filter(swirl => still_places.all(place => place.distance_to(swirl.center) > decoy_spacing))
-    .map(swirl => {
-      heading = wind.velocity_at(swirl.center).with_length(1.0)
-      Bend { place: swirl.center, heading, spin: swirl.spin }
-    })
+    .map(swirl => bend_at(swirl.center, wind))
+}
+
+// The rest of the wind can outweigh the swirl that's here, and curve the other way.
+fn bend_at(place: Vector, wind: Wind) -> Bend {
+  claim curves_its_way(wind, result)
+
+  velocity = wind.velocity_at(place)
+  heading = velocity.with_length(1.0)
+  turn = velocity.turn_to(wind.velocity_at(place + heading))
+  Bend { place, heading, spin: if turn > 0.0 { :clockwise } else { :counterclockwise } }
 }
 
 fn Weather.is_plain(self, eye: Eye) -> Bool {
