@@ -27,12 +27,19 @@ pub data Bend { place: Vector, heading: Vector, spin: Spin }
 // change the rule too. A meter is 50 units.
 pub spec fn is_fair(shown: Weather) -> Bool {
   has_decoys = shown.partings.size > 0 and shown.bends.size > 0
-  are_decoys_true = every bend in shown.bends { curves_its_way(shown.wind, bend) }
-  has_decoys and are_decoys_true and every eye in shown.eyes {
+  are_bends_true = every bend in shown.bends { curves_its_way(shown.wind, bend) }
+  are_partings_true = every parting in shown.partings {
+    survey.is_still(shown.wind, parting.place)
+      and 0.0 <= parting.place.x <= 1000.0
+      and 0.0 <= parting.place.y <= 1000.0
+  }
+
+  has_decoys and are_bends_true and are_partings_true and every eye in shown.eyes {
     survey.is_still(shown.wind, eye.place)
       and is_circled(shown.wind, eye)
       and 140.0 <= eye.place.x <= 860.0
       and 140.0 <= eye.place.y <= 860.0
+      and shown.eyes.count(other => other.place.distance_to(eye.place) < 190.0) <= 1
       and (every parting in shown.partings { parting.place.distance_to(eye.place) >= 130.0 })
       and (every bend in shown.bends { bend.place.distance_to(eye.place) >= 130.0 })
   }
@@ -111,7 +118,7 @@ fn bend_at(place: Vector, wind: Wind) -> Bend {
 
 fn Weather.is_plain(self, eye: Eye) -> Bool {
   ground.holds(eye.place, margin: eye_margin)
-    and @eyes.all(other => other == eye or other.place.distance_to(eye.place) >= eye_spacing)
+    and @eyes.count(other => other.place.distance_to(eye.place) < eye_spacing) == 1
     and @decoys().all(decoy => decoy.distance_to(eye.place) >= decoy_spacing)
     and goes_round(@wind, eye)
 }
