@@ -13,6 +13,18 @@ It's written in Stet, whose pages are experimental. It has been tried only in Ch
     stet prove
     stet release        # writes the site to site/dist
 
+## Open questions for the owner
+
+- **Should a game outlast its tab?** It's kept for the tab, so closing that loses it, and "Abandon
+  this game" doesn't ask twice. Keeping it for the browser would stop two tabs playing two games.
+- **Should a reload resume a look?** It loses the rest, and after the first look it lets you answer at
+  once. Resuming would mean saving how far the look has got.
+- **Should a replayed link count toward the best ever?** It does, so someone who has seen the answers
+  can open the link in a new tab and read the last yard. Only first plays could count instead.
+- **Should a bend that's nearly straight be thrown away?** About one yard in 8,000 has a bend that's
+  gentler than a circle of 4 m radius, such as the first of `?wind=196`. Refusing those would change
+  what their links deal.
+
 ## Playing
 
 - Tap the yard to place a pin, or draw a loop round an eye the way that it spins.
@@ -33,6 +45,8 @@ It's written in Stet, whose pages are experimental. It has been tried only in Ch
   going round the eye between 0.6 and 2.2 m from it. Decoys get such scraps too while there are any
   left, so that a cluster isn't a clue.
 - A reload keeps the game, but loses the rest of a look that's under way.
+- A link to another course offers the way back to a game that's under way in that tab, and replaces it
+  only if you abandon it. A game that's over gives way to the link.
 - A saved game is set aside, and you start again, if any yard's marking isn't what its pins earn
   there. A saved best is ignored unless it's the number of scraps in some yard.
 
@@ -56,7 +70,7 @@ It's written in Stet, whose pages are experimental. It has been tried only in Ch
 - Until the reveal, you can add a pin if there's room, and move, reverse or remove any that's there.
   Each does just that to that pin, except that a pin is kept 0.6 m inside the fence. After the reveal,
   the pins stay as they are until the next yard, or for good after the last. Turning taps, loops and
-  keys into those changes is only tested.
+  keys into those changes is only tested, except that a gesture never names a pin that isn't there.
 
 **Checked as each yard is dealt,** with a proof that no yard that breaks these gets through:
 
@@ -66,7 +80,10 @@ It's written in Stet, whose pages are experimental. It has been tried only in Ch
 - Every answer is a place where the combined wind stands still, at least 2.8 m inside the fence. At
   16 points that are 1.3 m from it, the wind goes round it the way that it's said to spin.
 - A yard has at most three whirls, and the first, second and last have at least one.
-- Every yard has one hat, a bend and a parting, and no decoy is within 2.6 m of an eye.
+- No two eyes are within 3.8 m of each other, and no decoy is within 2.6 m of an eye.
+- Every yard has one hat, a bend and a parting. Each parting is a still place inside the fence, and no
+  bend is said to curve against the combined wind. That scraps circle neither is only tested, and
+  nothing checks how hard a bend curves.
 
 That dealing always comes to an end is only tested.
 
@@ -89,7 +106,8 @@ These catch a damaged save, but don't stop someone from writing one that could h
 - The formula for the wind, and that scraps and ribbons move with it.
 - What the page shows, including that it draws the yard that's marked. Tests play whole games in
   Chromium, read back the scores, and read the canvas's pixels for scraps in all eight yards, and for
-  pins, ribbons and markers.
+  pins, ribbons and markers. They also see that a look begins with the whole yard in sight in windows
+  of 24 shapes, and that a double click on a button costs no more than one click.
 
 Nobody has listened to the sound, and the difficulty hasn't been tried on players. The game depends on
 sight, so there's no way to play it with a screen reader alone.
