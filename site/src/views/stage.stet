@@ -22,6 +22,7 @@ pub view Stage() {
       }
       on.pointermove={pinning.follow_press(event)}
       on.pointerup={
+        // The page takes any release that reaches it for one that wasn't on the yard.
         event.stop_propagation()
         pinning.end_press(event)
       }
