@@ -4,7 +4,8 @@ A game about seeing a wind from very little. Straw, dust and one stolen hat blow
 each showing for about a second. Pin the eye of each invisible whirlwind, say which way it spins, and
 don't be fooled where the wind only bends, or where winds meet and part. Then the whole flow is drawn
 in ribbons. There are eight yards, from 400 scraps down to 12, and the end tells you the fewest that
-you needed, with a link that deals a friend the same yards.
+you needed, with a link that deals a friend the same yards. Or take the trial, "Find your limit", which
+gets harder as you read yards and easier as you misread them.
 
 It's written in Stet, whose pages are experimental. It has been tried only in Chromium.
 
@@ -13,24 +14,34 @@ It's written in Stet, whose pages are experimental. It has been tried only in Ch
     stet prove
     stet release        # writes the site to site/dist
 
-## Open questions for the owner
-
-- **Should a game outlast its tab?** It's kept for the tab, so closing that loses it, and "Abandon
-  this game" doesn't ask twice. Keeping it for the browser would stop two tabs playing two games.
-- **Should a reload resume a look?** It loses the rest, and after the first look it lets you answer at
-  once. Resuming would mean saving how far the look has got.
-- **Should a replayed link count toward the best ever?** It does, so someone who has seen the answers
-  can open the link in a new tab and read the last yard. Only first plays could count instead.
-- **Should a bend that's nearly straight be thrown away?** About one yard in 8,000 has a bend that's
-  gentler than a circle of 4 m radius, such as the first of `?wind=196`. Refusing those would change
-  what their links deal.
-
 ## Playing
 
 - Tap the yard to place a pin, or draw a loop round an eye the way that it spins.
 - Tap a pin to reverse it. Drag it to move it, or over the fence to take it out.
 - With a keyboard, the arrows aim, P pins or reverses, X takes out, S switches the spin, L looks
   again and R reveals.
+
+## The trial
+
+- There are eleven steps. Steps 1 to 8 have the game's numbers of scraps. Steps 9, 10 and 11 have 12,
+  which show for three quarters, a half and a third of their usual time, to the nearest tenth of a
+  second, halves up. They move at the wind's speed, so their tracks are shorter. Looks, pins, points
+  and decoys are as in the game.
+- It starts at step 5. Reading a yard with whirls goes one step harder, and misreading any yard goes
+  one easier. Reading a calm yard stays put, as does a move past either end.
+- It ends with its twelfth yard that has whirls, one to three each. None, one or two calm yards come
+  anywhere before that one, and nothing tells them apart before their reveal. So how far along you are
+  is the number of yards with whirls that have been revealed.
+- Each yard has a fresh wind, which no link deals. A trial has no link.
+- Your *limit* is the hardest step where you read at least two yards with whirls, and no fewer than
+  you misread there. A misread calm yard counts against its step, and a read one counts for nothing.
+  If no step qualifies, there's no limit yet.
+- The end draws your path, lets you look back at any yard, and counts what fooled you as the reveals
+  told it. A second pin on a whirl is a stray "elsewhere", and a whirl with the wrong spin isn't missed.
+- The browser keeps the limits of your last ten finished trials, and your best ever. A trial is
+  recorded at its last reveal, and from then on can't be abandoned. If a duplicated tab finishes a
+  trial that's among those ten, it isn't recorded again. A damaged record is ignored as a whole.
+- Games and trials never change each other's bests.
 
 ## Choices where the brief is silent
 
@@ -44,11 +55,15 @@ It's written in Stet, whose pages are experimental. It has been tried only in Ch
 - "Several sides" means three of left, right, above and below, each passed by a different scrap that's
   going round the eye between 0.6 and 2.2 m from it. Decoys get such scraps too while there are any
   left, so that a cluster isn't a clue.
-- A reload keeps the game, but loses the rest of a look that's under way.
-- A link to another course offers the way back to a game that's under way in that tab, and replaces it
-  only if you abandon it. A game that's over gives way to the link.
-- A saved game is set aside, and you start again, if any yard's marking isn't what its pins earn
-  there. A saved best is ignored unless it's the number of scraps in some yard.
+- A tab has one game or trial at a time, and closing the tab loses it. A reload keeps it, but loses
+  the rest of a look that's under way.
+- Abandoning either, from the help, doesn't ask twice. It leads to the first screen, with no link.
+- A link to another course offers the way back to a game or trial that's under way in that tab, and
+  replaces it only if you abandon it. One that's over gives way to the link.
+- A replayed link counts toward the game's best ever.
+- A bend may be nearly straight, as in about one yard in 8,000.
+- A saved game or trial is set aside, and you start again, if any yard's marking or step isn't what
+  its pins earn. A saved best for the game is ignored unless it's the number of scraps in some yard.
 
 ## The rules that it keeps
 
