@@ -22,6 +22,7 @@ pub table scraps_in(round: Round) -> ScrapCount {
 
 pub fn deal(number: Number, round: Round) -> Yard {
   claim result.scraps.size == scraps_in(round)
+  claim every scrap in result.scraps { scrap.glimpse == :whole }
   claim result.weather.eyes.size <= 3
   claim if round is 0 | 1 | 7 { result.weather.eyes.size > 0 }
 

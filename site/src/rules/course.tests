@@ -107,7 +107,7 @@ fn spell_scraps(dealt: Yard) -> Text {
   dealt.scraps
     .map(it => {
       places = [0.0, 0.5, 1.0].map(progress => spell(it.place_at(progress))).join(" ")
-      "{it.kind.name} {it.appears.to_fixed(4)} {it.kind.seconds().to_fixed(4)} {places}"
+      "{it.kind.name} {it.appears.to_fixed(4)} {it.seconds().to_fixed(4)} {places}"
     })
     .join(",")
 }

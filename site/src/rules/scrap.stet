@@ -8,36 +8,63 @@ pub const look_seconds = 7.0
 // A scrap's track has a point for each tick.
 const tick_seconds = 0.05
 
-pub table Kind | half_ticks: Int {
+// Each kind usually shows for this many tenths of a second.
+pub table Kind | usual_tenths: Int {
   dust         | 9
   straw        | 11
   hat          | 15
 }
 
-pub fn Kind.seconds(self) -> F64 { F64(2 * @half_ticks) * tick_seconds }
+// How much of its usual time a scrap shows for.
+pub table Glimpse | twelfths: Int {
+  whole           | 12
+  three_quarters  | 9
+  half            | 6
+  third           | 4
+}
 
-// It shows from `appears` seconds into the look, for as long as its kind does.
-pub data Scrap { kind: Kind, appears: F64, track: List<Vector> } where track.size >= 2
+fn Kind.tenths(self, glimpse: Glimpse) -> Int {
+  // It's to the nearest tenth of a second, and halves go up.
+  claim -6 < 12 * result - @usual_tenths * glimpse.twelfths <= 6
+
+  (@usual_tenths * glimpse.twelfths + 6) / 12
+}
+
+pub fn Kind.seconds(self, glimpse: Glimpse) -> F64 { F64(2 * @tenths(glimpse)) * tick_seconds }
+
+// It shows from `appears` seconds into the look.
+pub data Scrap { kind: Kind, glimpse: Glimpse, appears: F64, track: List<Vector> }
+  where track.size >= 2
+
+pub fn Scrap.seconds(self) -> F64 { @kind.seconds(@glimpse) }
 
 // A scrap that the wind carries through `place`, halfway through the time that it shows.
-pub fn Scrap.through(place: Vector, wind: Wind, kind: Kind, appears: F64) -> Scrap {
+pub fn Scrap.through(
+  place: Vector,
+  wind: Wind,
+  kind: Kind,
+  glimpse: Glimpse,
+  appears: F64,
+) -> Scrap {
+  // A tenth of a second is one tick on each side of the middle.
+  half_ticks = kind.tenths(glimpse)
   var track: List<Vector> = [place], at = place
-  for _ in 0..kind.half_ticks {
+  for _ in 0..half_ticks {
     at = wind.carry(at, -tick_seconds)
     track.insert(0, at)
   }
 
   at = place
-  for _ in 0..kind.half_ticks {
+  for _ in 0..half_ticks {
     at = wind.carry(at, tick_seconds)
     track.push(at)
   }
 
-  Scrap { kind, appears, track }
+  Scrap { kind, glimpse, appears, track }
 }
 
 // How far it is through its showing at this time in the look. It shows between 0 and 1.
-pub fn Scrap.progress(self, seconds: F64) -> F64 { (seconds - @appears) / @kind.seconds() }
+pub fn Scrap.progress(self, seconds: F64) -> F64 { (seconds - @appears) / @seconds() }
 
 pub fn Scrap.place_at(self, progress: F64) -> Vector {
   position = progress.clamp(0.0, 1.0) * F64(@track.size - 1)
@@ -47,6 +74,6 @@ pub fn Scrap.place_at(self, progress: F64) -> Vector {
 
 // Whether all of its showing is inside the fence and within the look.
 pub fn Scrap.is_seen_whole(self) -> Bool {
-  0.0 <= @appears <= look_seconds - @kind.seconds()
+  0.0 <= @appears <= look_seconds - @seconds()
     and @track.all(place => ground.holds(place, margin: 25.0))
 }

@@ -2,7 +2,7 @@
 import math { tau }
 import random { Rng }
 import ./ground { between }
-import ./scrap { Kind, Scrap, look_seconds }
+import ./scrap { Glimpse, Kind, Scrap, look_seconds }
 import ./survey { Eye }
 import ./vector { Vector }
 import ./weather { Weather, WhirlCount }
@@ -23,12 +23,18 @@ pub type Yard { pub readonly weather: Weather, pub readonly scraps: List<Scrap> 
   claim @scraps.count(scrap => scrap.kind == :hat) == 1
 
 // The scraps are scattered at random, and the yard is only kept if they keep the rules.
-pub fn Yard.new(edit rng: Rng, whirls: WhirlCount, scrap_count: ScrapCount) -> Yard {
+pub fn Yard.new(
+  edit rng: Rng,
+  whirls: WhirlCount,
+  scrap_count: ScrapCount,
+  glimpse: Glimpse = :whole,
+) -> Yard {
   claim result.weather.eyes.size == whirls and result.scraps.size == scrap_count
+  claim every scrap in result.scraps { scrap.glimpse == glimpse }
 
   loop {
     brewed = weather.brew(edit rng, whirls)
-    scraps = scatter(edit rng, brewed, scrap_count)
+    scraps = scatter(edit rng, brewed, scrap_count, glimpse)
     is_shown = brewed.eyes.all(eye => sides_passed(eye, scraps) >= several_sides)
     has_hat = scraps.count(scrap => scrap.kind == :hat) == 1
     if is_shown and has_hat and scraps.size == scrap_count {
@@ -55,7 +61,7 @@ spec fn passes(scrap: Scrap, eye: Eye, side: Side) -> Bool {
   is_on_side
     and 30.0 <= (x * x + y * y).sqrt() <= 110.0
     and (if eye.spin == :clockwise { clockwise_sweep > 0.0 } else { clockwise_sweep < 0.0 })
-    and 0.0 <= scrap.appears <= 7.0 - scrap.kind.seconds()
+    and 0.0 <= scrap.appears <= 7.0 - scrap.seconds()
     and every place in scrap.track { 0.0 <= place.x <= 1000.0 and 0.0 <= place.y <= 1000.0 }
 }
 
@@ -91,7 +97,7 @@ fn side_passed(eye: Eye, scrap: Scrap) -> Side? {
 
 // Scraps go round the eyes first. Then they go round the decoys in the same way, so that a cluster
 // gives nothing away, and the rest fill the gaps.
-fn scatter(edit rng: Rng, brewed: Weather, count: ScrapCount) -> List<Scrap> {
+fn scatter(edit rng: Rng, brewed: Weather, count: ScrapCount, glimpse: Glimpse) -> List<Scrap> {
   var decoys = brewed.decoys()
   rng.shuffle(edit decoys)
   var wanted = Deque<Vector>()
@@ -100,10 +106,10 @@ fn scatter(edit rng: Rng, brewed: Weather, count: ScrapCount) -> List<Scrap> {
   }
 
   var scraps = List<Scrap>(), taken = List<Vector>()
-  for (kind, appears) in timetable(edit rng, count) {
+  for (kind, appears) in timetable(edit rng, count, glimpse) {
     loop {
       place = wanted.pop_front() else widest_gap(edit rng, taken)
-      candidate = Scrap.through(place, brewed.wind, kind, appears)
+      candidate = Scrap.through(place, brewed.wind, kind, glimpse, appears)
       if candidate.is_seen_whole() {
         scraps.push(candidate)
         taken.push(place)
@@ -137,11 +143,11 @@ fn clearance(place: Vector, taken: [Vector]) -> F64 {
 }
 
 // What shows and when, spread evenly through the look, and then shuffled.
-fn timetable(edit rng: Rng, count: ScrapCount) -> List<(Kind, F64)> {
+fn timetable(edit rng: Rng, count: ScrapCount, glimpse: Glimpse) -> List<(Kind, F64)> {
   hat_turn = rng.below(count)
   var turns = List.filled_by(count, turn => {
     kind: Kind = if turn == hat_turn { :hat } else if rng.chance(0.55) { :straw } else { :dust }
-    (kind, (look_seconds - kind.seconds()) * (F64(turn) + 0.5) / F64(count))
+    (kind, (look_seconds - kind.seconds(glimpse)) * (F64(turn) + 0.5) / F64(count))
   })
 
   rng.shuffle(edit turns)

@@ -7,7 +7,7 @@ const whirlwind = Wind {
 }
 
 fn straw_at(x: F64, y: F64, appears: F64 = 1.0) -> Scrap {
-  Scrap.through(Vector { x, y }, whirlwind, :straw, appears)
+  Scrap.through(Vector { x, y }, whirlwind, :straw, :whole, appears)
 }
 
 expect side_passed(eye, straw_at(440.0, 510.0)) == Side.left
@@ -44,9 +44,9 @@ test "many scraps on one side count as one side" {
 }
 
 // This doesn't go by sides. It asks whether any line through an eye has all the evidence behind it.
-test "even the fewest scraps surround each eye" (seed: Int, whirls: WhirlCount) {
+test "even the fewest scraps surround each eye" (seed: Int, whirls: WhirlCount, glimpse: Glimpse) {
   var rng = random.new(seed)
-  yard = Yard(edit rng, whirls, 9)
+  yard = Yard(edit rng, whirls, 9, glimpse: glimpse)
   for whirl in yard.weather.eyes {
     near = yard.scraps
       .flat_map(scrap => scrap.track.map(place => place - whirl.place))
@@ -57,13 +57,17 @@ test "even the fewest scraps surround each eye" (seed: Int, whirls: WhirlCount) 
   }
 }
 
-test "every scrap is seen whole, and moves with the combined wind" (seed: Int, whirls: WhirlCount) {
+test "every scrap is seen whole, and moves with the combined wind" (
+  seed: Int,
+  whirls: WhirlCount,
+  glimpse: Glimpse,
+) {
   var rng = random.new(seed)
-  yard = Yard(edit rng, whirls, 40)
+  yard = Yard(edit rng, whirls, 40, glimpse: glimpse)
   for each_scrap in yard.scraps {
     expect each_scrap.is_seen_whole()
     movement = each_scrap.place_at(0.51) - each_scrap.place_at(0.49)
-    velocity = movement / (0.02 * each_scrap.kind.seconds())
+    velocity = movement / (0.02 * each_scrap.seconds())
     expect velocity.distance_to(yard.weather.wind.velocity_at(each_scrap.place_at(0.5))) < 5.0
   }
 }
