@@ -43,6 +43,33 @@ pub fn game_in(stage: Stage) -> Game {
   played
 }
 
+// It has 12 yards with whirls, and a calm one that's the tenth of all.
+pub const trial_number = 21
+
+pub fn pin_every_eye(edit played: Game) {
+  for eye in played.yard_in(played.round).weather.eyes {
+    expect played.change_pins(:add(Pin { place: eye.place, spin: eye.spin }))
+  }
+}
+
+// A trial that has gone on from a yard with whirls for each letter, which is R if it was read and M
+// if no pin was placed. Any calm yard among them was read.
+pub fn trial_after(letters: Str, number: Number = trial_number) -> Game {
+  var played = Game.new_trial(number)
+  for letter in letters.chars {
+    while played.yard_in(played.round).weather.eyes.is_empty() {
+      played.reveal()
+      played.go_on()
+    }
+
+    if letter == 'R' { pin_every_eye(edit played) }
+    played.reveal()
+    played.go_on()
+  }
+
+  played
+}
+
 pub fn resume(played: Game) -> BrowserTab {
   tab = open_blank_tab()
   tab.set_frame_rate(10)
@@ -117,3 +144,6 @@ pub fn head_at(tab: BrowserTab, place: Vector) -> Paint {
   wait(200ms)
   paint_at(tab, place + at(-9.0, 0.0))
 }
+
+// The release before trials wrote this, in the fourth yard of a game.
+pub const old_save = `{"number":5,"round":3,"stage":"guessing","looks_left":2,"pins":[{"place":{"x":208,"y":314},"spin":"counterclockwise"}],"cards":[{"whirls":1,"marks":[{"pin":{"place":{"x":237,"y":727},"spin":"clockwise"},"hit":{"whirl":0,"decimeters":0,"is_spin_right":true},"points":100}],"points":100},{"whirls":2,"marks":[{"pin":{"place":{"x":263,"y":407},"spin":"counterclockwise"},"hit":{"whirl":0,"decimeters":0,"is_spin_right":true},"points":100},{"pin":{"place":{"x":589,"y":749},"spin":"counterclockwise"},"hit":{"whirl":1,"decimeters":0,"is_spin_right":true},"points":100}],"points":200},{"whirls":0,"marks":[],"points":100}]}`

@@ -1,13 +1,15 @@
-// A player's way through a course. Each change is refused unless it's the time for it, so a button
-// that's pressed twice or a gesture that ends late can't do any harm.
+// A player's way through a course or a trial. Each change is refused unless it's the time for it,
+// so a button that's pressed twice or a gesture that ends late can't do any harm.
 import json { Json }
 import ./card { Card }
-import ./course { Number, Round, rounds }
+import ./course { Number, rounds }
 import ./ground
 import ./pin { Pin }
 import ./survey { Eye }
+import ./trial { Step }
 import ./vector { Vector }
 import ./wind { Spin }
+import ./yard { Yard }
 
 // There are more pins than whirls, so the number of pins is no hint.
 pub const most_pins = 5
@@ -20,19 +22,35 @@ pub Stage is Json
 
 pub type Game {
   pub readonly number: Number,
-  pub readonly round: Round = 0,
+  pub readonly round: Size = 0,
   pub readonly stage: Stage = :guessing,
   pub readonly looks_left: Int = looks_per_yard,
   pub readonly pins: List<Pin> = [],
   pub readonly cards: List<Card> = [],
+  // In a trial, the step of each yard so far. A course has none.
+  pub readonly steps: List<Step>? = none,
 }
   claim @pins.size <= most_pins and 0 <= @looks_left <= looks_per_yard
   // Each yard is marked exactly once, and none is skipped.
   claim @cards.size == if @stage == :guessing { @round } else { @round + 1 }
-  claim if @stage == :finished { @cards.size == rounds }
+  claim if @steps is none {
+    @round < rounds and (if @stage == :finished { @cards.size == rounds })
+  }
+  // A trial's steps are exactly what its marked yards give.
+  claim if @steps is some(steps) {
+    steps.size == @round + 1 and steps[0] == 5 and every round in 0..@round {
+      steps[round + 1] == trial.step_after(steps[round], @cards[round])
+    }
+  }
+  // A trial ends with its twelfth yard that has whirls, and no sooner.
+  claim if @steps is not none {
+    @cards[..@round].count(it => it.whirls > 0) < 12
+      and (if @stage == :finished { @cards.count(it => it.whirls > 0) == 12 })
+  }
   // A yard's marking is never changed or lost.
   claim every method {
     @number == old @number
+      and (@steps is none) == (old @steps is none)
       and @cards.size >= old @cards.size
       and identical(@cards[..old @cards.size], old @cards)
   }
@@ -51,8 +69,37 @@ pub Game is Json
 
 pub fn Game.new(number: Number) -> Game {
   claim result.number == number and result.round == 0 and result.is_at_start_of_yard()
+  claim result.steps is none
 
   Game { number }
+}
+
+pub fn Game.new_trial(number: Number) -> Game {
+  claim result.number == number and result.round == 0 and result.is_at_start_of_yard()
+  claim result.steps is not none
+
+  Game { number, steps: [trial.first_step] }
+}
+
+pub fn Game.is_trial(self) -> Bool { @steps is not none }
+
+// The number that a link to these yards has. No link leads to a trial.
+pub fn Game.link_number(self) -> Number? {
+  if @is_trial() { none } else { @number }
+}
+
+// The step of a yard that a trial has reached. It's none in a course.
+pub fn Game.step_in(self, round: Size) -> Step? { (try @steps)[round] }
+
+pub fn Game.yard_in(self, round: Size) -> Yard { deal(@number, round, @step_in(round)) }
+
+// A yard that has a step is a trial's, and any other is a course's.
+pub fn deal(number: Number, round: Size, step: Step?) -> Yard {
+  if step is some(reached) {
+    trial.deal(number, round, reached)
+  } else {
+    course.deal(number, round)
+  }
 }
 
 spec fn Game.is_at_start_of_yard(self) -> Bool {
@@ -128,7 +175,7 @@ pub fn in_yard(place: Vector) -> Vector {
 // Returns false if the yard has been marked already. It deals the yard again, which takes a few
 // milliseconds, so that no caller can have the pins marked against another.
 pub fn Game.reveal(edit self) -> ignorable Bool {
-  spec eyes = course.deal(old @number, old @round).weather.eyes
+  spec eyes = (old self).yard_in(old @round).weather.eyes
   claim result == (old @stage == :guessing)
   claim identical(self, Game { ..old self, cards: @cards, stage: @stage })
   claim if old @stage == :guessing {
@@ -137,7 +184,7 @@ pub fn Game.reveal(edit self) -> ignorable Bool {
     identical(self, old self)
   }
 
-  @mark_against(course.deal(@number, @round).weather.eyes)
+  @mark_against(@yard_in(@round).weather.eyes)
 }
 
 fn Game.mark_against(edit self, eyes: [Eye]) -> ignorable Bool {
@@ -147,19 +194,37 @@ fn Game.mark_against(edit self, eyes: [Eye]) -> ignorable Bool {
   true
 }
 
+// Whether the last yard has been revealed.
+pub fn Game.is_complete(self) -> Bool {
+  claim result
+    == if @steps is none { @cards.size == 8 } else { @cards.count(it => it.whirls > 0) == 12 }
+
+  if @is_trial() {
+    trial.whirl_yards_in(@cards) == trial.yards_with_whirls
+  } else {
+    @cards.size == rounds
+  }
+}
+
 // Returns false unless a yard has just been revealed.
 pub fn Game.go_on(edit self) -> ignorable Bool {
   claim identical(@cards, old @cards)
   claim result == (old @stage == :revealed)
   claim if not result { identical(self, old self) }
-  claim if result and old @round < 7 { @round == old @round + 1 and @is_at_start_of_yard() }
-  claim if result and old @round == 7 { identical(self, Game { ..old self, stage: :finished }) }
+  claim if result and not (old self).is_complete() {
+    @round == old @round + 1 and @is_at_start_of_yard()
+  }
+
+  claim if result and (old self).is_complete() {
+    identical(self, Game { ..old self, stage: :finished })
+  }
 
   if @stage != :revealed { return false }
-  if Round.of(@round + 1) is some(round) {
-    self = Game { number: @number, round, cards: @cards }
-  } else {
+  if @is_complete() {
     @stage = :finished
+  } else {
+    steps = @steps.map(taken => taken + [trial.step_after(taken[@round], @cards[@round])])
+    self = Game { number: @number, round: @round + 1, cards: @cards, steps }
   }
 
   true
@@ -178,10 +243,11 @@ pub fn Game.possible_points(self) -> Int {
 }
 
 // The least evidence from which the player has read a yard. A yard where nothing spins doesn't
-// count, since anyone who placed no pins would read that.
+// count, since anyone who placed no pins would read that. Nor does any yard of a trial.
 pub fn Game.fewest_scraps(self) -> Int? {
+  claim if @is_trial() { result is none }
   claim every round, it in @cards {
-    if it.is_read() and it.whirls > 0 {
+    if not @is_trial() and it.is_read() and it.whirls > 0 {
       result is some(fewest) and fewest <= course.scraps_in(round)
     }
   }
@@ -192,6 +258,14 @@ pub fn Game.fewest_scraps(self) -> Int? {
     }
   }
 
+  if @is_trial() { return none }
   round = try @cards.find_last_where(it => it.is_read() and it.whirls > 0)
   course.scraps_in(round)
+}
+
+// The limit that a trial's marked yards give. A course has none.
+pub fn Game.limit(self) -> Step? {
+  claim result == if @steps is some(steps) { trial.limit(steps, @cards) } else { none }
+
+  trial.limit(try @steps, @cards)
 }

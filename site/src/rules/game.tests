@@ -1,3 +1,5 @@
+import ../helpers { trial_after }
+
 const eye = Eye { place: Vector { x: 400.0, y: 400.0 }, spin: :clockwise }
 const good_pin = Pin { place: eye.place, spin: :clockwise }
 
@@ -89,4 +91,34 @@ test "a game reads back from JSON, unless it breaks the rules" {
   play(edit game, [good_pin], [eye])
   expect json.try_decode<Game>(json.encode(game)) == game
   expect json.try_decode<Game>(`{"number": 77, "round": 3}`) is none
+}
+
+test "a trial ends with its twelfth yard that has whirls, and has at most two more" (
+  number: Number,
+) {
+  var game = Game.new_trial(number)
+  while game.stage != :finished { expect game.reveal() and game.go_on() }
+  expect game.cards.count(it => it.whirls > 0) == 12 and game.cards.size <= 14
+  expect game.cards[game.round].whirls > 0 and not game.reveal() and not game.go_on()
+}
+
+test "wherever its calm yards fall, a trial goes by the yards with whirls" (number: Number) {
+  set_time_limit(120s)
+  (letters, steps, limit) = each(
+    ("RRRRRRRRRRRR", "5 6 7 8 9 10 11 11 11 11 11 11", some(11)),
+    ("MMMMMMMMMMMM", "5 4 3 2 1 1 1 1 1 1 1 1", none),
+    ("RRRRMMMMRMRM", "5 6 7 8 9 8 7 6 5 6 5 6", some(5)),
+    ("RRMRMMRMMRMR", "5 6 7 6 7 6 5 6 5 4 5 4", some(6)),
+  )
+
+  game = trial_after(letters, number: number)
+  var taken = List<Text>()
+  for round, marked in game.cards {
+    if marked.whirls > 0 {
+      taken.push("{game.step_in(round) else panic("a trial has steps")}")
+    }
+  }
+
+  expect game.stage == :finished and taken.join(" ") == steps and game.limit() == limit
+  expect game.fewest_scraps() is none
 }

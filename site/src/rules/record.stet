@@ -19,6 +19,7 @@ pub fn after(record: Record?, played: Game) -> Record? {
   claim if record is some(before) { result is some(best) and best <= before }
   claim if played.fewest_scraps() is some(scraps) { result is some(best) and best <= scraps }
   claim result == record or result == played.fewest_scraps()
+  claim if played.is_trial() { result == record }
 
   scraps = played.fewest_scraps() else return record
   min(record else scraps, scraps)

@@ -1,3 +1,5 @@
+import ../helpers { old_save, trial_after }
+import ./course { Number }
 import ./game { PinChange }
 import ./vector { Vector }
 import ./wind { Spin }
@@ -18,7 +20,7 @@ fn take_step(edit played: Game, step: Step) {
   change: PinChange = match step {
     :pin_anywhere(x, y, spin) => :add(Pin { place: Vector { x: F64(x), y: F64(y) } / 0.99, spin })
     :pin_near_eye(whirl, off_by, spin) => {
-      eyes = course.deal(played.number, played.round).weather.eyes
+      eyes = played.yard_in(played.round).weather.eyes
       if eyes.is_empty() { return }
       :add(Pin { place: eyes[whirl % eyes.size].place + Vector { x: F64(off_by) / 9.0 }, spin })
     }
@@ -42,9 +44,9 @@ fn take_step(edit played: Game, step: Step) {
 }
 
 // The steps are taken again in each yard, so that every run gets to the end of a game.
-test "a game that was really played always reads back" (number: Number, steps: [Step; 8]) {
+test "a game or trial that was really played always reads back" (number: Number, steps: [Step; 8]) {
   set_time_limit(120s)
-  var played = Game(number)
+  var played = each(Game(number), Game.new_trial(number))
   while played.stage != :finished {
     for step in steps { take_step(edit played, step) }
     expect read(json.encode(played)) == some(some(played))
@@ -96,4 +98,34 @@ test "a card is refused if it has more than five pins" {
 test "a pin that's over the fence is refused" {
   text = `{"number": 5, "pins": [{"place": {"x": 970, "y": 30}, "spin": "clockwise"}]}`
   expect read(text) is some(some(_)) and read(text.replace("970", "1e300")) is none
+}
+
+test "a trial is refused if its steps or markings aren't what its pins earn" {
+  text = json.encode(trial_after("RR"))
+  expect read(text) is some(some(_)) and text.contains("[5,6,7]")
+  forged = [
+    text.replace("[5,6,7]", "[5,6,11]"),
+    text.replace("[5,6,7]", "[9,10,11]"),
+    text.replace("[5,6,7]", "[5,6,7,8]"),
+    text.replace("[5,6,7]", "[]"),
+    text.replace("[5,6,7]", "null"),
+    text.replace(`"decimeters":0`, `"decimeters":1`),
+    text.replace("clockwise", "counterclockwise").replace("countercounter", ""),
+  ]
+
+  for each_text in forged { expect read(each_text) is none }
+}
+
+test "a trial is refused if it's over too soon, or its revealed pins aren't those that were marked" {
+  var played = trial_after("R")
+  played.reveal()
+  text = json.encode(played)
+  expect read(text) is some(some(_))
+  expect read(text.replace("revealed", "finished")) is none
+  added = `"pins":[{"place":{"x":500,"y":500},"spin":"clockwise"}]`
+  expect read(text.replace(`"pins":[]`, added)) is none
+}
+
+test "a game that was saved before there were trials reads back, and is written as it was" {
+  expect json.encode(read(old_save) else panic("it was refused")) == old_save
 }
