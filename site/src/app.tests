@@ -39,15 +39,25 @@ test "the help holds up the look" {
   expect tab.is_enabled("Nothing spins here")
 }
 
-test "a game that's abandoned during a look gives way to a whole new one" {
+test "a game that's abandoned during a look leads to the first screen, and then a whole new one" {
   tab = start_game()
   tap(tab, at(300.0, 300.0))
   wait(5s)
   tab.click("How to play")
   tab.click("Abandon this game")
+  expect tab.is_focused("Start watching") and not tab.address().contains("wind")
+  tab.click("Start watching")
   wait(7s)
   expect rows(tab).is_empty() and tab.is_disabled("Watch the scraps…")
   expect tab.texts(css(".looks small")) == ["2 left"]
+}
+
+test "an abandoned game doesn't come back with a reload" {
+  tab = start_game()
+  tab.click("How to play")
+  tab.click("Abandon this game")
+  tab.reload()
+  expect tab.is_visible("Start watching")
 }
 
 test "the page fits a phone, where the look begins with the yard in sight" {

@@ -71,13 +71,22 @@ pub fn start_afresh() {
   begin(random_number())
 }
 
+pub fn abandon() {
+  leave_invitation()
+  switch_to(none)
+}
+
 fn random_number() -> Number { 1 + Random.below(course.last_number) }
 
 fn begin(chosen: Number) {
-  @saved.set(Game(chosen))
+  switch_to(Game(chosen))
+  take_look()
+}
+
+fn switch_to(next: Game?) {
+  @saved.set(next)
   @recalled = none
   @look = none
-  take_look()
 }
 
 pub fn look_back(earlier: Round) {

@@ -87,6 +87,7 @@ test "a press that's held while the game is abandoned does nothing to the new ga
   point(tab, to)
   tab.press_in("How to play", "enter")
   tab.press_in("Abandon this game", "enter")
+  tab.press_in("Start watching", "enter")
   wait(8s)
   tab.pointer_up()
   expect rows(tab).is_empty()

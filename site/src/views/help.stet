@@ -31,7 +31,7 @@ pub view Help(on.close) {
           class="ghost"
           on.click={
             on.close()
-            play.start_afresh()
+            play.abandon()
           }
         >
           "Abandon this game"

@@ -54,7 +54,7 @@ test "no double click on a button goes on to press the yard" {
   (yards_played, labels) = each(
     (0, ["Look again"]),
     (0, ["How to play", "Back to the yard"]),
-    (0, ["How to play", "Abandon this game"]),
+    (0, ["How to play", "Abandon this game", "Start watching"]),
     (0, ["Nothing spins here", "Next yard: 240 scraps"]),
     (7, ["Nothing spins here", "See how little you need", "Play a new wind"]),
   )
@@ -83,4 +83,13 @@ test "the yard takes a press that's later or further off than a double click's, 
   tab.point_at(yard_canvas(), help.x - 100.0 + shift - yard.x, help.y + 200.0 - yard.y)
   tab.double_click(yard_canvas())
   expect rows(tab) == ["1 counterclockwise"]
+}
+
+test "a double click on Abandon stops at the first screen" {
+  tab = start_game()
+  tab.resize(380, 380)
+  tab.click("How to play")
+  wait(1s)
+  tab.double_click("Abandon this game")
+  expect tab.is_visible("Start watching")
 }
