@@ -72,6 +72,8 @@ h1 { flex: 1; margin: 0; font: italic 600 1.9rem / 1.1 var(--font-heading) }
 .panel h2 { font: 600 2.1rem / 1.15 var(--font-heading) }
 .lead { font-size: 1.1rem; line-height: 1.5 }
 .large { min-height: 3rem; font-size: 1.05rem; font-weight: 600 }
+.choices { display: flex; gap: 0.5rem }
+.choices button { flex: 1 }
 .hint { color: var(--muted-foreground) }
 
 .looks { display: flex; align-items: center; gap: 0.75rem }
@@ -133,5 +135,12 @@ h1 { flex: 1; margin: 0; font: italic 600 1.9rem / 1.1 var(--font-heading) }
   h1 { font-size: 1.4rem }
   .panel { gap: 0.7rem }
   .panel h2 { font-size: 1.6rem }
-  .panel .large:enabled { position: sticky; bottom: 0.75rem; box-shadow: 0 0.5rem 0.4rem 0.7rem #16110e }
+
+  .panel > .large:enabled, .choices {
+    position: sticky;
+    bottom: 0.75rem;
+    box-shadow: 0 0.5rem 0.4rem 0.7rem #16110e;
+  }
+
+  .choices { background: #16110e }
 }

@@ -12,6 +12,7 @@ import ./views/ladder { Ladder }
 import ./views/revealed { Revealed }
 import ./views/stage { Stage }
 import ./views/summary { Summary }
+import ./views/trial_end { TrialEnd }
 import ./views/welcome { Welcome }
 
 view Page() {
@@ -45,6 +46,7 @@ view Panel(playing: Game) {
   match playing.stage {
     :guessing => <Guessing playing={playing}/>
     :revealed => if play.card is some(marked) { <Revealed playing={playing} marked={marked}/> }
+    :finished if playing.is_trial() => <TrialEnd finished={playing}/>
     :finished => <Summary finished={playing}/>
   }
 }

@@ -6,6 +6,7 @@ import ./rules/game { Game, Stage }
 import ./rules/pin { Pin }
 import ./rules/survey { Eye }
 import ./rules/vector { Vector }
+import ./rules/weather { Weather }
 import ./rules/wind { Spin }
 
 pub const wind_number = 5
@@ -74,7 +75,7 @@ pub fn resume(played: Game) -> BrowserTab {
   tab = open_blank_tab()
   tab.set_frame_rate(10)
   tab.store(:session, "game", json.encode(played))
-  tab.visit("/?wind={played.number}")
+  tab.visit(if played.is_trial() { "/" } else { "/?wind={played.number}" })
   tab
 }
 
@@ -108,6 +109,12 @@ pub fn eyes_in(round: Round) -> List<Eye> { course.deal(wind_number, round).weat
 pub fn pin_eye(tab: BrowserTab, eye: Eye, off_by: Vector = Vector {}) {
   tab.click(eye.spin.label)
   tap(tab, eye.place + off_by)
+}
+
+// The yard that the tab's game or trial has reached.
+pub fn weather_in(tab: BrowserTab) -> Weather {
+  played = saved_game(tab)
+  played.yard_in(played.round).weather
 }
 
 pub fn press_main_button(tab: BrowserTab) { tab.click(css(".panel .primary")) }

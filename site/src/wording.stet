@@ -1,6 +1,8 @@
 // How the page puts results into words.
 import ./rules/card { Card, Mark }
+import ./rules/course
 import ./rules/game { Game }
+import ./rules/trial { Step }
 import ./rules/weather { Weather }
 
 pub fn whirl_name(whirl: Int) -> Text { "Whirl {Char(u8('A' + whirl))}" }
@@ -46,6 +48,51 @@ fn stray_reason(mark: Mark, shown: Weather) -> Str {
   } else {
     "Winds meet and part here"
   }
+}
+
+pub fn noun(played: Game) -> Str {
+  if played.is_trial() { "trial" } else { "game" }
+}
+
+pub fn yard_title(playing: Game) -> Text {
+  step = playing.step_in(playing.round) else return "Yard {playing.round + 1} of {course.rounds}"
+
+  // How many yards a trial has would tell how many are calm.
+  "Yard {playing.round + 1} · Step {step} of {trial.last_step}"
+}
+
+// What there is to go on in a yard.
+pub fn evidence_in(played: Game, round: Size) -> Text {
+  evidence_at(played.step_in(round) else return "{course.scraps_in(round)} scraps")
+}
+
+fn evidence_at(step: Step) -> Text {
+  scraps = "{trial.scraps_at(step)} scraps"
+  match trial.glimpse_at(step) {
+    :whole => scraps
+    :three_quarters => "{scraps}, shown three quarters as long"
+    :half => "{scraps}, shown half as long"
+    :third => "{scraps}, shown a third as long"
+  }
+}
+
+pub fn step_name(step: Step) -> Text { "step {step}: {evidence_at(step)}" }
+
+// Where the button after a reveal leads.
+pub fn way_on(playing: Game, marked: Card) -> Text {
+  if playing.is_complete() {
+    return if playing.is_trial() { "See your limit" } else { "See how little you need" }
+  }
+
+  step = playing.step_in(playing.round)
+    else return "Next yard: {course.scraps_in(playing.round + 1)} scraps"
+  next = trial.step_after(step, marked)
+  if next == step { return "Next yard: the same step" }
+  if next > step { "Next yard: a step harder" } else { "Next yard: a step easier" }
+}
+
+pub fn limit_found(limit: Step?) -> Text {
+  "Your limit is {step_name(limit else return "No limit yet")}"
 }
 
 pub fn finding(fewest_scraps: Int?) -> Text {

@@ -206,6 +206,11 @@ pub fn Game.is_complete(self) -> Bool {
   }
 }
 
+// A trial counts from its last reveal, and so can't be abandoned after that.
+pub fn Game.can_be_abandoned(self) -> Bool {
+  if @is_trial() { not @is_complete() } else { @stage != :finished }
+}
+
 // Returns false unless a yard has just been revealed.
 pub fn Game.go_on(edit self) -> ignorable Bool {
   claim identical(@cards, old @cards)

@@ -1,9 +1,9 @@
-// The game that's being played in this tab, and the look that's under way.
+// The game or trial that's being played in this tab, and the look that's under way.
 import router
 import storage
 import ../rules/card { Card }
-import ../rules/course { Number, Round }
-import ../rules/game { Game, PinChange, looks_per_yard }
+import ../rules/course { Number }
+import ../rules/game { Game, PinChange, deal, looks_per_yard }
 import ../rules/pin { Pin }
 import ../rules/record { Record }
 import ../rules/ribbon
@@ -20,10 +20,10 @@ live saved = storage.slot<Game?>("game", none, from_text: save.read, area: :sess
 live saved_record = storage.slot<Record?>("fewest-scraps", none)
 pub live best = @saved_record.value
 
-// The course that a friend's link asks for. It sets aside a game of any other course.
+// The course that a friend's link asks for. It sets aside a trial, or a game of another course.
 pub live invitation = Number.of(router.query("wind")?.to_int() else 0)
 
-pub live game: Game? = if @invitation is none or @invitation == @saved.value?.number {
+pub live game: Game? = if @invitation is none or @invitation == @saved.value?.link_number() {
   @saved.value
 } else {
   none
@@ -40,11 +40,12 @@ pub live is_guessing = @game?.stage == some(:guessing)
 pub live pins: List<Pin> = @game?.pins else []
 
 // An earlier yard that the player has chosen to see again, once the game is over.
-var recalled: Round? = none
+var recalled: Size? = none
 
 pub live number = @game?.number else 1
 pub live round = @recalled else (@game?.round else 0)
-pub live yard = course.deal(@number, @round)
+live step = @game?.step_in(@round)
+pub live yard = deal(@number, @round, @step)
 pub live ribbons = ribbon.weave(@yard.weather)
 
 // The marking of the yard that shows, once it has been revealed.
@@ -62,13 +63,18 @@ pub var shows_help = false
 pub fn open_help() { @shows_help = true }
 pub fn close_help() { @shows_help = false }
 
-pub fn start() { begin(@invitation else random_number()) }
+pub fn start() { begin(Game(@invitation else random_number())) }
 
 pub fn leave_invitation() { router.replace("?") }
 
 pub fn start_afresh() {
   leave_invitation()
-  begin(random_number())
+  begin(Game(random_number()))
+}
+
+pub fn start_trial() {
+  leave_invitation()
+  begin(Game.new_trial(random_number()))
 }
 
 pub fn abandon() {
@@ -78,8 +84,8 @@ pub fn abandon() {
 
 fn random_number() -> Number { 1 + Random.below(course.last_number) }
 
-fn begin(chosen: Number) {
-  switch_to(Game(chosen))
+fn begin(chosen: Game) {
+  switch_to(chosen)
   take_look()
 }
 
@@ -89,7 +95,7 @@ fn switch_to(next: Game?) {
   @look = none
 }
 
-pub fn look_back(earlier: Round) {
+pub fn look_back(earlier: Size) {
   @recalled = earlier
   Window.scroll_into_view("yard")
 }

@@ -2,12 +2,13 @@
 import test_tabs { BrowserTab, css, open_blank_tab, wait }
 import ../helpers {
   answer, game_at, resume, saved_game, paint_at, paint_for, pin_eye, pixel, press_main_button,
-  start_game, wind_number, yard_canvas,
+  start_game, trial_after, wind_number, yard_canvas,
 }
 import ../rules/course
 import ../rules/vector { Vector }
 import ../rules/ribbon
 import ../rules/ground
+import ../rules/trial
 
 with test_tabs
 
@@ -164,4 +165,36 @@ test "for someone who asks for less motion, the first screen holds still" {
 
 fn opacities_across(tab: BrowserTab) -> List<Int> {
   List.filled_by(30, i => opacity_at(tab, Vector { x: 30.0 * F64(i + 1), y: 500.0 }))
+}
+
+test "a trial's look shows each scrap for just its step's time, and the reveal just its track" {
+  set_time_limit(120s)
+  played = trial_after("RRRRRR")
+  tab = resume(played)
+  scraps = trial.deal(played.number, played.round, 11).scraps
+  tab.click("Look again")
+  var seen = Set<Int>()
+  for _ in 0..76 {
+    wait(100ms)
+    now = seconds_into_look(tab)
+    for index, it in scraps {
+      progress = it.progress(now)
+      if 0.25 < progress < 0.75 {
+        expect opacity_at(tab, it.place_at(progress)) > 120
+        seen.add(index)
+      }
+
+      // It would still show then, if it had its usual time.
+      if 1.25 < progress < 1.6 { expect opacity_at(tab, it.place_at(1.0)) == 0 }
+    }
+  }
+
+  expect seen.size == 12
+  answer(tab)
+  tab.click("Show what the scraps told you")
+  wait(200ms)
+  for it in scraps {
+    beyond = played.yard_in(played.round).weather.wind.carry(it.place_at(1.0), 0.2)
+    expect opacity_at(tab, it.place_at(0.5)) > 200 and opacity_at(tab, beyond) < 100
+  }
 }

@@ -1,18 +1,18 @@
 // The panel while the player watches and pins.
 import icons { Icon }
-import ../rules/course
 import ../rules/game { Game }
 import ../rules/pin { Pin }
 import ../rules/scrap { look_seconds }
 import ../rules/wind { Spin }
 import ../state/pinning
 import ../state/play
+import ../wording
 import ./spin_icon { SpinIcon }
 
 pub view Guessing(playing: Game) {
   <hgroup>
-    <p>"Yard {playing.round + 1} of {course.rounds}"</p>
-    <h2>"{course.scraps_in(playing.round)} scraps"</h2>
+    <p>{wording.yard_title(playing)}</p>
+    <h2>{wording.evidence_in(playing, playing.round)}</h2>
   </hgroup>
   <p class="hint">
     if playing.pins.is_empty() {

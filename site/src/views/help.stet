@@ -5,6 +5,7 @@ import ../rules/game { looks_per_yard }
 import ../rules/pin { full_points, stray_points }
 import ../state/keys
 import ../state/play
+import ../wording
 import ./field_guide { FieldGuide }
 
 pub view Help(on.close) {
@@ -26,7 +27,7 @@ pub view Help(on.close) {
       <div class="keys"><shortcuts.Sheet commands={keys.commands}/></div>
     </div>
     <footer>
-      if play.game is some(playing) and playing.stage != :finished {
+      if play.game is some(playing) and playing.can_be_abandoned() {
         <button
           class="ghost"
           on.click={
@@ -34,7 +35,7 @@ pub view Help(on.close) {
             play.abandon()
           }
         >
-          "Abandon this game"
+          "Abandon this {wording.noun(playing)}"
         </button>
       }
       <button class="primary" on.click={on.close()}>"Back to the yard"</button>

@@ -14,5 +14,6 @@ li {
 .current { border-color: var(--foreground); color: var(--foreground); font-weight: 700 }
 .read { border-color: var(--straw); color: var(--straw) }
 .misread { border-color: #8a5a4a; text-decoration: line-through }
+.tally { display: grid; flex: 1; color: var(--muted-foreground) }
 .points { margin: 0; color: var(--muted-foreground); white-space: nowrap }
 .points b { color: var(--foreground) }

@@ -1,6 +1,5 @@
 // The panel once the wind has been shown, which accounts for every pin and every whirl.
 import ../rules/card { Card, Mark }
-import ../rules/course
 import ../rules/game { Game }
 import ../rules/weather { Weather }
 import ../state/play
@@ -18,7 +17,7 @@ pub view Revealed(playing: Game, marked: Card) {
   }
 
   <hgroup role="status">
-    <p>"Yard {playing.round + 1} of {course.rounds} · {course.scraps_in(playing.round)} scraps"</p>
+    <p>"{wording.yard_title(playing)} · {wording.evidence_in(playing, playing.round)}"</p>
     <h2>{wording.verdict(marked)}</h2>
   </hgroup>
   <Results marked={marked} shown={play.yard.weather}/>
@@ -28,11 +27,7 @@ pub view Revealed(playing: Game, marked: Card) {
     autofocus={@is_ready}
     on.click={play.go_on()}
   >
-    if course.Round.of(playing.round + 1) is some(next) {
-      "Next yard: {course.scraps_in(next)} scraps"
-    } else {
-      "See how little you need"
-    }
+    {wording.way_on(playing, marked)}
   </button>
 }
 

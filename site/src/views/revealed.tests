@@ -4,6 +4,7 @@ import ../helpers {
   tap, wind_number,
 }
 import ../rules/survey { Eye }
+import ../rules/course
 
 with test_tabs
 

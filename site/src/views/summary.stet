@@ -33,6 +33,9 @@ pub view Summary(finished: Game) {
     <button class="primary" on.click={if event.click_count < 2 { play.start_afresh() }}>
       "Play a new wind"
     </button>
+    <button on.click={if event.click_count < 2 { play.start_trial() }}>
+      "Find your limit"
+    </button>
     <button on.click={await copy_challenge(finished)}>
       <Icon name={icons.link}/>"Copy a challenge"
     </button>

@@ -1,5 +1,7 @@
 // The panel on the first screen.
+import ../rules/game { Game }
 import ../state/play
+import ../wording
 import ./field_guide { FieldGuide }
 
 pub view Welcome() {
@@ -13,12 +15,28 @@ pub view Welcome() {
     if play.invitation is not none { " This link deals the same yards that its sender played." }
   </p>
   if play.set_aside is some(unfinished) {
-    <p>"You have another game under way in this tab, at yard {unfinished.round + 1}."</p>
-    <button on.click={play.start()}>"Abandon it and play this link"</button>
-    <button class="primary large" autofocus on.click={play.leave_invitation()}>
-      "Back to your game"
-    </button>
+    <WayBack unfinished={unfinished}/>
   } else {
-    <button class="primary large" autofocus on.click={play.start()}>"Start watching"</button>
+    <p class="hint">
+      "Or find your limit, in a trial that gets harder as you read yards and easier as you slip."
+    </p>
+    <div class="choices">
+      <button class="primary large" autofocus on.click={play.start()}>"Start watching"</button>
+      <button class="large" on.click={play.start_trial()}>"Find your limit"</button>
+    </div>
   }
+}
+
+view WayBack(unfinished: Game) {
+  if unfinished.can_be_abandoned() {
+    what = if unfinished.is_trial() { "a trial" } else { "another game" }
+    <p>"You have {what} under way in this tab, at yard {unfinished.round + 1}."</p>
+    <button on.click={play.start()}>"Abandon it and play this link"</button>
+  } else {
+    <p>"You have finished a trial in this tab, but haven't seen your limit."</p>
+    <button on.click={play.start()}>"Skip that and play this link"</button>
+  }
+  <button class="primary large" autofocus on.click={play.leave_invitation()}>
+    "Back to your {wording.noun(unfinished)}"
+  </button>
 }

@@ -1,0 +1,136 @@
+// These play trials on the page.
+import json
+import test_tabs { BrowserTab, css, wait }
+import ./helpers {
+  answer, at, game_in, old_save, pin_eye, press_main_button, resume, rows, saved_game, start_game,
+  tap, trial_after, trial_number, weather_in,
+}
+import ./rules/game { Game }
+
+with test_tabs
+
+fn heading(tab: BrowserTab) -> Text { tab.texts(css("hgroup")).join("") }
+
+fn read_yard(tab: BrowserTab) {
+  for eye in weather_in(tab).eyes { pin_eye(tab, eye) }
+  answer(tab)
+}
+
+test "a trial that's all read climbs to the last step, and leaves the game's best alone" {
+  set_time_limit(240s)
+  tab = resume(trial_after(""))
+  tab.set_frame_rate(10)
+  tab.store(:local, "fewest-scraps", "80")
+  var seen = List<Text>(), buttons = List<Text>()
+  for _ in 0..13 {
+    seen.push("{heading(tab)} | {tab.texts(css(".tally"))[0]}")
+    read_yard(tab)
+    buttons.append(tab.texts(css(".panel .primary")))
+    press_main_button(tab)
+  }
+
+  expect seen.map(it => it.replace(" of 12 yards with whirls done", "")) == [
+    "Yard 1 · Step 5 of 11 50 scraps | 0",
+    "Yard 2 · Step 6 of 11 30 scraps | 1",
+    "Yard 3 · Step 7 of 11 20 scraps | 2",
+    "Yard 4 · Step 8 of 11 12 scraps | 3",
+    "Yard 5 · Step 9 of 11 12 scraps, shown three quarters as long | 4",
+    "Yard 6 · Step 10 of 11 12 scraps, shown half as long | 5",
+    "Yard 7 · Step 11 of 11 12 scraps, shown a third as long | 6",
+    "Yard 8 · Step 11 of 11 12 scraps, shown a third as long | 7",
+    "Yard 9 · Step 11 of 11 12 scraps, shown a third as long | 8",
+    "Yard 10 · Step 11 of 11 12 scraps, shown a third as long | 9",
+    "Yard 11 · Step 11 of 11 12 scraps, shown a third as long | 9",
+    "Yard 12 · Step 11 of 11 12 scraps, shown a third as long | 10",
+    "Yard 13 · Step 11 of 11 12 scraps, shown a third as long | 11",
+  ]
+  expect buttons[..6].all(it => it == "Next yard: a step harder")
+  expect buttons[6..12].all(it => it == "Next yard: the same step")
+    and buttons[12] == "See your limit"
+  expect heading(tab)
+    == "2,800 of 2,800 points Your limit is step 11: 12 scraps, shown a third as long"
+  expect tab.stored(:local, "fewest-scraps") == "80" and not tab.is_visible("Copy a challenge")
+}
+
+// Trial 10 begins with a calm yard, and the helpers' trial with two whirls.
+test "until its reveal, the page is the same for a calm yard as for any other" {
+  [calm, whirling] =
+    [10, trial_number].map(number => resume(Game.new_trial(number))) else panic("two tabs")
+  expect weather_in(calm).eyes.is_empty() and not weather_in(whirling).eyes.is_empty()
+  expect calm.screen() == whirling.screen()
+  for tab in [calm, whirling] { tab.click("Nothing spins here") }
+  expect calm.is_visible("Next yard: the same step")
+    and whirling.is_visible("Next yard: a step easier")
+  expect calm.is_visible("0 of 12 yards with whirls done")
+  expect whirling.is_visible("1 of 12 yards with whirls done")
+}
+
+test "a trial that's started after a link's game outlasts a reload and another link" {
+  set_time_limit(120s)
+  tab = resume(game_in(:finished))
+  tab.click("Find your limit")
+  while saved_game(tab).cards.all(it => it.whirls == 0) {
+    read_yard(tab)
+    press_main_button(tab)
+  }
+
+  for x in [200.0, 600.0] { tap(tab, at(x, 500.0)) }
+  before = saved_game(tab)
+  tab.reload()
+  expect heading(tab).ends_with("Step 6 of 11 30 scraps") and rows(tab).size == 2
+  expect tab.texts(css(".looks small")) == ["2 left"]
+
+  // Even a link that has the trial's own number is to a course.
+  for number in [6, before.number] {
+    tab.visit("/?wind={number}")
+    expect tab.is_visible("You have a trial under way in this tab, at yard {before.round + 1}.")
+    tab.click("Back to your trial")
+    expect saved_game(tab) == before and rows(tab).size == 2
+  }
+
+  tab.visit("/?wind=6")
+  tab.click("Abandon it and play this link")
+  expect heading(tab) == "Yard 1 of 8 400 scraps" and saved_game(tab).number == 6
+}
+
+test "a trial can be started from a link's first screen, and abandoned for the first screen" {
+  tab = resume(game_in(:finished))
+  tab.visit("/?wind=6")
+  tab.click("Find your limit")
+  tab.reload()
+  expect heading(tab) == "Yard 1 · Step 5 of 11 50 scraps"
+  tab.click("How to play")
+  tab.click("Abandon this trial")
+  expect tab.is_visible("Start watching") and tab.is_visible("Find your limit")
+}
+
+test "the end of a trial offers another, and the game" {
+  (label, begun) = each(
+    ("Find your limit", "Yard 1 · Step 5 of 11 50 scraps"),
+    ("Play the eight yards", "Yard 1 of 8 400 scraps"),
+  )
+
+  tab = resume(trial_after("RRRRMMMMRMRM"))
+  expect tab.texts(css("h2")) == ["Your limit is step 5: 50 scraps"]
+  tab.click(label)
+  expect heading(tab) == begun
+}
+
+test "a saved trial whose step or marking has been altered is set aside" {
+  (was, now) = each(("[5,6,7]", "[5,6,11]"), (`"points":200`, `"points":300`))
+  tab = resume(trial_after("RR"))
+  expect heading(tab) == "Yard 3 · Step 7 of 11 20 scraps"
+  tab.store(:session, "game", json.encode(saved_game(tab)).replace(was, now))
+  tab.reload()
+  expect tab.is_visible("Start watching") and tab.stored_keys(:local).is_empty()
+}
+
+test "a game that was saved before there were trials goes on from its fourth yard" {
+  tab = start_game()
+  tab.store(:session, "game", old_save)
+  tab.reload()
+  expect heading(tab) == "Yard 4 of 8 80 scraps" and rows(tab) == ["1 counterclockwise"]
+  answer(tab)
+  tab.click("Next yard: 50 scraps")
+  expect tab.texts(css(".points")) == ["500 points"]
+}

@@ -1,0 +1,2 @@
+hgroup { outline: none }
+.row button { flex: 1 }

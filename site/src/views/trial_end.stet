@@ -1,0 +1,25 @@
+// The panel at the end of a trial, which gives the player's limit.
+import ../rules/game { Game }
+import ../state/play
+import ../wording
+
+pub view TrialEnd(finished: Game) {
+  <hgroup tabindex="-1" autofocus>
+    <p>
+      "{wording.number(finished.points())} of {wording.number(finished.possible_points())} points"
+    </p>
+    <h2>{wording.limit_found(finished.limit())}</h2>
+  </hgroup>
+  <p class="hint">
+    "A limit is the hardest step where you read at least two yards with whirls, and no fewer than you misread."
+  </p>
+  <div class="row">
+    // The second half of a double click on the button that led here mustn't throw the results away.
+    <button class="primary" on.click={if event.click_count < 2 { play.start_trial() }}>
+      "Find your limit"
+    </button>
+    <button on.click={if event.click_count < 2 { play.start_afresh() }}>
+      "Play the eight yards"
+    </button>
+  </div>
+}
