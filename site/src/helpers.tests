@@ -57,6 +57,11 @@ pub fn pin_every_eye(edit played: Game) {
 // if no pin was placed. Any calm yard among them was read.
 pub fn trial_after(letters: Str, number: Number = trial_number) -> Game {
   var played = Game.new_trial(number)
+  play_on(edit played, letters)
+  played
+}
+
+pub fn play_on(edit played: Game, letters: Str) {
   for letter in letters.chars {
     while played.yard_in(played.round).weather.eyes.is_empty() {
       played.reveal()
@@ -67,8 +72,6 @@ pub fn trial_after(letters: Str, number: Number = trial_number) -> Game {
     played.reveal()
     played.go_on()
   }
-
-  played
 }
 
 pub fn resume(played: Game) -> BrowserTab {

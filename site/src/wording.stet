@@ -91,6 +91,14 @@ pub fn way_on(playing: Game, marked: Card) -> Text {
   if next > step { "Next yard: a step harder" } else { "Next yard: a step easier" }
 }
 
+// A yard that's been marked, and how it went.
+pub fn recollection(played: Game, round: Size) -> Text {
+  marked = played.cards[round]
+  outcome = if marked.is_read() { "read" } else { "misread" }
+  step = played.step_in(round) else return "{course.scraps_in(round)} scraps, {outcome}"
+  "Yard {round + 1}, step {step}, {if marked.whirls == 0 { "calm, " } else { "" }}{outcome}"
+}
+
 pub fn limit_found(limit: Step?) -> Text {
   "Your limit is {step_name(limit else return "No limit yet")}"
 }

@@ -2,6 +2,9 @@
 import ../rules/game { Game }
 import ../state/play
 import ../wording
+import ./gallery { Gallery }
+import ./path { TrialPath }
+import ./revealed { Results }
 
 pub view TrialEnd(finished: Game) {
   <hgroup tabindex="-1" autofocus>
@@ -13,6 +16,7 @@ pub view TrialEnd(finished: Game) {
   <p class="hint">
     "A limit is the hardest step where you read at least two yards with whirls, and no fewer than you misread."
   </p>
+  <TrialPath finished={finished}/>
   <div class="row">
     // The second half of a double click on the button that led here mustn't throw the results away.
     <button class="primary" on.click={if event.click_count < 2 { play.start_trial() }}>
@@ -22,4 +26,10 @@ pub view TrialEnd(finished: Game) {
       "Play the eight yards"
     </button>
   </div>
+  <h3>"Look back at a yard"</h3>
+  <Gallery finished={finished}/>
+  if play.card is some(marked) and finished.step_in(play.round) is some(step) {
+    <p class="hint">"Yard {play.round + 1} was at {wording.step_name(step)}."</p>
+    <Results marked={marked} shown={play.yard.weather}/>
+  }
 }

@@ -1,0 +1,55 @@
+import test_tabs { css, wait }
+import ../helpers { paint_at, paint_for, play_on, resume, rows, trial_after }
+import ../rules/pin { Pin }
+import ../rules/trial
+
+with test_tabs
+
+// Its calm yard is at step 6, and has a pin on a bend.
+fn fooled_by_a_bend() -> Game {
+  var played = trial_after("RRMRMMRMR")
+  bend = played.yard_in(played.round).weather.bends[0]
+  expect played.change_pins(:add(Pin { place: bend.place, spin: bend.spin }))
+  expect played.reveal() and played.go_on()
+  play_on(edit played, "MRM")
+  played
+}
+
+test "the end draws each yard at its step, read or misread, and marks the limit" {
+  set_time_limit(120s)
+  tab = resume(fooled_by_a_bend())
+  expect tab.texts(css("h2")) == ["Your limit is step 5: 50 scraps"]
+  expect tab.texts(css(".path .limit")) == ["5"]
+  (lines, stops) = (tab.bounding_boxes(css(".step text")), tab.bounding_boxes(css(".stop")))
+  expect lines[10].y < lines[0].y and stops.size == 13
+  for round, step in [5, 6, 7, 6, 7, 6, 5, 6, 5, 6, 5, 4, 5] {
+    (stop, line) = (stops[round], lines[step - 1])
+    expect (stop.y + stop.height / 2.0).is_near(line.y + line.height / 2.0, 3.0)
+    if round > 0 { expect stops[round - 1].x < stop.x }
+  }
+
+  drawn = [".dot", ".cross", ".ring"].map(shape => {
+    tab.bounding_boxes(css(".stop {shape}"))
+      .filter_map(box => stops.find_where(it => it.overlaps(box)))
+  })
+
+  expect drawn == [[0, 1, 3, 6, 8, 11], [2, 4, 5, 7, 9, 10, 12], [9]]
+}
+
+test "any yard of a trial can be seen again, at the step where it was played" {
+  set_time_limit(120s)
+  played = fooled_by_a_bend()
+  tab = resume(played)
+  expect tab.texts(css(".gallery .read")) == ["1", "2", "4", "7", "9", "12"]
+  tab.click("Yard 10, step 6, calm, misread")
+  expect tab.is_visible("Yard 10 was at step 6: 30 scraps.")
+  expect rows(tab) == ["1 Stray The wind only bends here −30", "This yard −30 of 100"]
+
+  tab.click("Yard 3, step 7, misread")
+  tab.click("Show what the scraps told you")
+  wait(2s)
+  dealt = trial.deal(played.number, 2, 7)
+  expect rows(tab).last() == "This yard 0 of 300"
+  for eye in dealt.weather.eyes { expect paint_at(tab, eye.place) == paint_for(eye.spin) }
+  for it in dealt.scraps { expect paint_at(tab, it.place_at(0.5)) != :nothing }
+}
