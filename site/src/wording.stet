@@ -2,6 +2,7 @@
 import ./rules/card { Card, Mark }
 import ./rules/course
 import ./rules/game { Game }
+import ./rules/slips { Stray }
 import ./rules/trial { Step }
 import ./rules/weather { Weather }
 
@@ -30,24 +31,16 @@ pub fn verdict(marked: Card) -> Str {
 
 // How a pin did, as a few words and then the reason.
 pub fn fate(mark: Mark, shown: Weather) -> (Text, Text) {
-  hit = mark.hit else return ("Stray", stray_reason(mark, shown))
+  hit = mark.hit else return ("Stray", stray_reason(slips.kind_of_stray(mark.pin, shown)))
   distance = "{hit.decimeters / 10}.{hit.decimeters % 10} m from the eye"
   (whirl_name(hit.whirl), if hit.is_spin_right { distance } else { "{distance}, wrong spin" })
 }
 
-// A stray that's within this many units of a decoy was probably fooled by it.
-const fooling_distance = 110.0
-
-fn stray_reason(mark: Mark, shown: Weather) -> Str {
-  if shown.eyes.any(eye => mark.pin.can_claim(eye)) { return "Another pin has that whirl" }
-  place = mark.pin.place
-  near = shown.decoys().filter(decoy => decoy.distance_to(place) <= fooling_distance)
-  decoy = near.min_by(it => it.distance_to(place)) else return "No eye within 2 m"
-  if shown.bends.any(bend => bend.place == decoy) {
-    "The wind only bends here"
-  } else {
-    "Winds meet and part here"
-  }
+table stray_reason(kind: Stray) -> Str {
+  :second_pin   => "Another pin has that whirl"
+  :at_bend      => "The wind only bends here"
+  :at_parting   => "Winds meet and part here"
+  :near_nothing => "No eye within 2 m"
 }
 
 pub fn noun(played: Game) -> Str {

@@ -84,7 +84,7 @@ pub fn abandon() {
 
 fn random_number() -> Number { 1 + Random.below(course.last_number) }
 
-fn begin(chosen: Game) {
+fn begin(take chosen: Game) {
   switch_to(chosen)
   take_look()
 }

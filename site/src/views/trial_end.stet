@@ -1,5 +1,6 @@
 // The panel at the end of a trial, which gives the player's limit.
 import ../rules/game { Game }
+import ../rules/slips
 import ../state/play
 import ../wording
 import ./gallery { Gallery }
@@ -26,10 +27,24 @@ pub view TrialEnd(finished: Game) {
       "Play the eight yards"
     </button>
   </div>
+  <Fooled finished={finished}/>
   <h3>"Look back at a yard"</h3>
   <Gallery finished={finished}/>
   if play.card is some(marked) and finished.step_in(play.round) is some(step) {
     <p class="hint">"Yard {play.round + 1} was at {wording.step_name(step)}."</p>
     <Results marked={marked} shown={play.yard.weather}/>
   }
+}
+
+view Fooled(finished: Game) {
+  live counted = slips.count_in(finished)
+
+  <h3>"What fooled you"</h3>
+  <dl class="slips">
+    <div><dt>"Whirls missed"</dt><dd>{@counted.whirls_missed}</dd></div>
+    <div><dt>"Wrong spins"</dt><dd>{@counted.wrong_spins}</dd></div>
+    <div><dt>"Strays at bends"</dt><dd>{@counted.strays_at_bends}</dd></div>
+    <div><dt>"Strays at partings"</dt><dd>{@counted.strays_at_partings}</dd></div>
+    <div><dt>"Strays elsewhere"</dt><dd>{@counted.strays_elsewhere}</dd></div>
+  </dl>
 }

@@ -1,5 +1,5 @@
-import test_tabs { css, wait }
-import ../helpers { paint_at, paint_for, play_on, resume, rows, trial_after }
+import test_tabs { BrowserTab, css, wait }
+import ../helpers { at, paint_at, paint_for, play_on, resume, rows, trial_after, trial_number }
 import ../rules/pin { Pin }
 import ../rules/trial
 
@@ -52,4 +52,60 @@ test "any yard of a trial can be seen again, at the step where it was played" {
   expect rows(tab).last() == "This yard 0 of 300"
   for eye in dealt.weather.eyes { expect paint_at(tab, eye.place) == paint_for(eye.spin) }
   for it in dealt.scraps { expect paint_at(tab, it.place_at(0.5)) != :nothing }
+}
+
+fn slip_counts(tab: BrowserTab) -> List<Text> { tab.texts(css(".slips dd")) }
+
+test "with no pin ever placed, every whirl is counted as missed and nothing else is" {
+  tab = resume(trial_after("MMMMMMMMMMMM"))
+  expect tab.texts(css("h2")) == ["No limit yet"] and slip_counts(tab) == ["27", "0", "0", "0", "0"]
+}
+
+test "a pin on a calm yard's bend is counted as a stray at a bend" {
+  // The other yards that were misread have 3, 2, 3, 1, 2 and 2 whirls.
+  expect slip_counts(resume(fooled_by_a_bend())) == ["13", "0", "1", "0", "0"]
+}
+
+// Every kind of slip is made a different number of times.
+fn slipping_everywhere() -> Game {
+  var played = Game.new_trial(trial_number)
+  while played.stage != :finished {
+    shown = played.yard_in(played.round).weather
+    var pins: List<Pin> = [Pin { place: shown.bends[0].place, spin: :clockwise }]
+    if played.round < 3 {
+      pins.push(Pin { place: shown.partings[0].place, spin: :clockwise })
+    }
+
+    if played.round < 2 { pins.push(Pin { place: at(30.0, 30.0), spin: :clockwise }) }
+    if played.round < 5 {
+      backward = Pin { place: shown.eyes[0].place, spin: shown.eyes[0].spin.reversed() }
+      pins.extend(List.filled(if played.round < 4 { 2 } else { 1 }, backward))
+    }
+
+    for it in pins { expect played.change_pins(:add(it)) }
+    played.reveal()
+    played.go_on()
+  }
+
+  played
+}
+
+test "what fooled the player is counted as the reveals tell it" {
+  set_time_limit(120s)
+  tab = resume(slipping_everywhere())
+  var told = List<Text>()
+  for position in 1..=13 {
+    tab.click(css(".gallery button:nth-child({position})"))
+    told.append(rows(tab))
+  }
+
+  reasons = ["Missed.", "wrong spin", "only bends", "meet and part", "Another pin", "No eye within"]
+  expect reasons.map(reason => told.count(row => row.contains(reason))) == [22, 5, 13, 3, 4, 2]
+  expect tab.texts(css(".slips div")) == [
+    "Whirls missed 22",
+    "Wrong spins 5",
+    "Strays at bends 13",
+    "Strays at partings 3",
+    "Strays elsewhere 6",
+  ]
 }
