@@ -1,15 +1,17 @@
 // These play trials on the page.
 import json
-import test_tabs { BrowserTab, css, wait }
+import test_tabs { BrowserTab, css, open_tab, wait }
 import ./helpers {
-  answer, at, game_in, old_save, pin_eye, press_main_button, resume, rows, saved_game, start_game,
-  tap, trial_after, trial_number, weather_in,
+  answer, at, game_at, game_in, old_save, pin_eye, press_main_button, resume, rows, saved_game,
+  start_game, tap, trial_after, trial_number, weather_in, wind_number,
 }
 import ./rules/game { Game }
 
 with test_tabs
 
 fn heading(tab: BrowserTab) -> Text { tab.texts(css("hgroup")).join("") }
+
+fn past_trials(tab: BrowserTab) -> List<Text> { tab.texts(css(".past li")) }
 
 fn read_yard(tab: BrowserTab) {
   for eye in weather_in(tab).eyes { pin_eye(tab, eye) }
@@ -50,6 +52,7 @@ test "a trial that's all read climbs to the last step, and leaves the game's bes
   expect heading(tab)
     == "2,800 of 2,800 points Your limit is step 11: 12 scraps, shown a third as long"
   expect tab.stored(:local, "fewest-scraps") == "80" and not tab.is_visible("Copy a challenge")
+  expect past_trials(tab) == ["Step 11"]
 }
 
 // Trial 10 begins with a calm yard, and the helpers' trial with two whirls.
@@ -133,4 +136,118 @@ test "a game that was saved before there were trials goes on from its fourth yar
   answer(tab)
   tab.click("Next yard: 50 scraps")
   expect tab.texts(css(".points")) == ["500 points"]
+}
+
+// These trials go on to a last yard with no pins, so each has one more M.
+const to_step_9 = "RRRRRMRMMMM"
+const to_step_6 = "RRMRMMRMMRM"
+const to_no_limit = "MMMMMMMMMMM"
+
+fn at_last_yard(letters: Str, number: Int) -> Game {
+  var played = trial_after(letters, number: number)
+  while played.yard_in(played.round).weather.eyes.is_empty() {
+    played.reveal()
+    played.go_on()
+  }
+
+  played
+}
+
+fn load(tab: BrowserTab, played: Game) {
+  tab.store(:session, "game", json.encode(played))
+  tab.reload()
+}
+
+fn see_end(tab: BrowserTab) {
+  wait(1s)
+  tab.click("See your limit")
+}
+
+test "the record has the last ten trials that were finished, and the best however old" {
+  set_time_limit(240s)
+  tab = resume(at_last_yard(to_step_9, 1))
+  tab.click("Nothing spins here")
+  for number in 2..=11 {
+    load(tab, at_last_yard(to_step_6, number))
+    tab.click("Nothing spins here")
+  }
+
+  see_end(tab)
+  best = "Your best limit is step 9: 12 scraps, shown three quarters as long."
+  expect past_trials(tab) == List.filled(10, "Step 6") and tab.is_visible(best)
+
+  recorded = tab.stored(:local, "trials")
+  load(tab, at_last_yard("RRRRRRRRRRR", 12))
+  tab.click("How to play")
+  tab.click("Abandon this trial")
+  expect tab.stored(:local, "trials") == recorded and tab.has_text(css(".panel"), best)
+  expect tab.stored(:local, "fewest-scraps") is none
+}
+
+test "a trial is recorded at its last reveal, and no reload or copy of its tab adds it again" {
+  set_time_limit(120s)
+  played = at_last_yard(to_no_limit, 1)
+  (tab, duplicate) = (resume(played), resume(played))
+  expect tab.stored(:local, "trials") is none
+  tab.click("Nothing spins here")
+  recorded = tab.stored(:local, "trials")
+  tab.reload()
+  duplicate.click("Nothing spins here")
+  see_end(tab)
+  tab.reload()
+  expect past_trials(tab) == ["No limit yet"] and tab.stored(:local, "trials") == recorded
+  expect tab.count(css(".best")) == 0
+}
+
+test "a trial that has been recorded can't be abandoned, but a link still offers its end" {
+  set_time_limit(120s)
+  tab = resume(at_last_yard(to_step_6, 1))
+  tab.click("Nothing spins here")
+  tab.click("How to play")
+  expect tab.is_visible("Back to the yard") and not tab.is_visible("Abandon this trial")
+  tab.visit("/?wind=6")
+  expect tab.is_visible("Skip that and play this link")
+  tab.click("Back to your trial")
+  see_end(tab)
+  tab.visit("/?wind=6")
+  expect tab.is_visible("Start watching")
+}
+
+test "trials in two tabs are both recorded, whichever ends first" {
+  set_time_limit(120s)
+  (better, worse) = (resume(at_last_yard(to_step_9, 1)), resume(at_last_yard(to_step_6, 2)))
+  (order, listed) = each(([better, worse], "Step 6, Step 9"), ([worse, better], "Step 9, Step 6"))
+  for tab in order { tab.click("Nothing spins here") }
+  for tab in order {
+    see_end(tab)
+    expect past_trials(tab).join(", ") == listed and tab.has_text(css(".best"), "step 9")
+  }
+}
+
+test "a trial adds to a record that another tab has saved unheard" {
+  tab = resume(at_last_yard(to_step_6, 1))
+  tab.store(:local, "trials", `{"recent": [{"number": 2, "limit": 8}], "best": 8}`, is_heard: false)
+  tab.click("Nothing spins here")
+  see_end(tab)
+  expect past_trials(tab) == ["Step 6", "Step 8"]
+}
+
+test "a damaged record of trials isn't shown, and gives way to a real one" {
+  set_time_limit(120s)
+  tab = open_tab("/")
+  tab.set_frame_rate(10)
+  tab.store(:local, "trials", each("gale", `{"recent": [], "best": 11}`))
+  tab.reload()
+  expect not tab.has_text(css(".panel"), "Your best limit")
+  load(tab, at_last_yard(to_step_6, 1))
+  tab.click("Nothing spins here")
+  see_end(tab)
+  expect past_trials(tab) == ["Step 6"] and tab.is_visible("Your best limit is step 6: 30 scraps.")
+}
+
+test "a game's last reveal leaves the record of trials alone" {
+  tab = resume(game_at(wind_number, 7))
+  pin_eye(tab, weather_in(tab).eyes[0])
+  press_main_button(tab)
+  expect tab.stored_keys(:local) == ["fewest-scraps"]
 }

@@ -92,6 +92,8 @@ pub fn recollection(played: Game, round: Size) -> Text {
   "Yard {round + 1}, step {step}, {if marked.whirls == 0 { "calm, " } else { "" }}{outcome}"
 }
 
+pub fn best_limit(best: Step) -> Text { "Your best limit is {step_name(best)}." }
+
 pub fn limit_found(limit: Step?) -> Text {
   "Your limit is {step_name(limit else return "No limit yet")}"
 }

@@ -4,6 +4,7 @@ import storage
 import ../rules/card { Card }
 import ../rules/course { Number }
 import ../rules/game { Game, PinChange, deal, looks_per_yard }
+import ../rules/history { History }
 import ../rules/pin { Pin }
 import ../rules/record { Record }
 import ../rules/ribbon
@@ -19,6 +20,9 @@ live saved = storage.slot<Game?>("game", none, from_text: save.read, area: :sess
 // The fewest scraps from which anyone at this browser has read a yard.
 live saved_record = storage.slot<Record?>("fewest-scraps", none)
 pub live best = @saved_record.value
+
+live saved_trials = storage.slot("trials", History())
+pub live trials = @saved_trials.value
 
 // The course that a friend's link asks for. It sets aside a trial, or a game of another course.
 pub live invitation = Number.of(router.query("wind")?.to_int() else 0)
@@ -73,8 +77,11 @@ pub fn start_afresh() {
 }
 
 pub fn start_trial() {
+  // With the number of one that's in the record, it would be taken for that trial.
+  var chosen = random_number()
+  while @trials.has(chosen) { chosen = random_number() }
   leave_invitation()
-  begin(Game.new_trial(random_number()))
+  begin(Game.new_trial(chosen))
 }
 
 pub fn abandon() {
@@ -126,6 +133,10 @@ pub fn reveal_wind() {
   if @card is some(marked) { sound.announce(marked.is_read()) }
   if @game is some(played) and played.fewest_scraps() is not none {
     @saved_record.change(it => it = record.after(it, played))
+  }
+
+  if @game is some(played) and played.is_trial() and played.is_complete() {
+    @saved_trials.change(it => it.add(played))
   }
 }
 

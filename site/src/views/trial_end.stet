@@ -28,6 +28,7 @@ pub view TrialEnd(finished: Game) {
     </button>
   </div>
   <Fooled finished={finished}/>
+  <PastTrials/>
   <h3>"Look back at a yard"</h3>
   <Gallery finished={finished}/>
   if play.card is some(marked) and finished.step_in(play.round) is some(step) {
@@ -47,4 +48,16 @@ view Fooled(finished: Game) {
     <div><dt>"Strays at partings"</dt><dd>{@counted.strays_at_partings}</dd></div>
     <div><dt>"Strays elsewhere"</dt><dd>{@counted.strays_elsewhere}</dd></div>
   </dl>
+}
+
+view PastTrials() {
+  if play.trials.recent.is_empty() { return }
+
+  <h3 id="past-title">"Your latest trials, newest first"</h3>
+  <ol class="past" aria-labelledby="past-title">
+    for index, outcome in play.trials.recent.reversed() key index {
+      <li>if outcome.limit is some(step) { "Step {step}" } else { "No limit yet" }</li>
+    }
+  </ol>
+  if play.trials.best is some(best) { <p class="best">{wording.best_limit(best)}</p> }
 }

@@ -19,6 +19,7 @@ pub view Welcome() {
   } else {
     <p class="hint">
       "Or find your limit, in a trial that gets harder as you read yards and easier as you slip."
+      if play.trials.best is some(best) { " {wording.best_limit(best)}" }
     </p>
     <div class="choices">
       <button class="primary large" autofocus on.click={play.start()}>"Start watching"</button>
