@@ -3,6 +3,7 @@ import widgets/dialog
 import widgets/shortcuts
 import ../rules/game { looks_per_yard }
 import ../rules/pin { full_points, stray_points }
+import ../rules/trial { first_step, last_step, yards_with_whirls }
 import ../state/keys
 import ../state/play
 import ../wording
@@ -23,6 +24,7 @@ pub view Help(on.close) {
         <p>
           "The wrong spin earns a quarter of that, and a stray pin costs {-stray_points}. A pin claims one whirl at most, and your pins are paired with whirls for your best total. If nothing spins, saying so earns {full_points}."
         </p>
+        <TrialRules/>
       </div>
       <div class="keys"><shortcuts.Sheet commands={keys.commands}/></div>
     </div>
@@ -41,4 +43,17 @@ pub view Help(on.close) {
       <button class="primary" on.click={on.close()}>"Back to the yard"</button>
     </footer>
   </dialog.Dialog>
+}
+
+view TrialRules() {
+  <h3>"The trial: find your limit"</h3>
+  <p>
+    "There are {last_step} steps. The first eight go from 400 scraps down to 12. In the last three, those 12 show for three quarters, a half and a third of their usual time."
+  </p>
+  <p>
+    "You start at step {first_step}, and read a yard by pinning every whirl with its spin, and nothing else. Read one that has whirls, and you go a step harder. Misread any, and you go a step easier. The trial ends after {yards_with_whirls} yards with whirls. Up to two calm yards come among them, and reading one of those leaves you where you are."
+  </p>
+  <p>
+    "Your limit is the hardest step where you read at least two yards with whirls, and no fewer than you misread there, calm or not. This browser keeps your last ten trials, and your best limit ever."
+  </p>
 }

@@ -29,3 +29,19 @@ test "a phone's help leaves the keys out" {
   tab.click("How to play")
   expect tab.is_visible("How to read the wind") and not tab.is_visible("Place or reverse a pin")
 }
+
+test "the help explains the trial, with its button still in sight" {
+  tab = open_tab("/")
+  tab.resize(1280, 600)
+  tab.click("How to play")
+  button = tab.bounding_box("Back to the yard")
+  expect button.y + button.height <= 600.0
+  for words in [
+    "There are 11 steps",
+    "start at step 5",
+    "after 12 yards with whirls",
+    "Your limit is",
+  ] {
+    expect tab.has_text(role(:dialog), words)
+  }
+}
