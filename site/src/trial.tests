@@ -1,9 +1,9 @@
 // These play trials on the page.
 import json
-import test_tabs { BrowserTab, css, open_tab, wait }
+import test_tabs { BrowserTab, css, open_blank_tab, open_tab, wait }
 import ./helpers {
   answer, at, game_at, game_in, old_save, pin_eye, press_main_button, resume, rows, saved_game,
-  start_game, tap, trial_after, trial_number, weather_in, wind_number,
+  start_game, tap, trial_after, trial_number, weather_in, wind_number, yard_canvas,
 }
 import ./rules/game { Game }
 
@@ -250,4 +250,36 @@ test "a game's last reveal leaves the record of trials alone" {
   pin_eye(tab, weather_in(tab).eyes[0])
   press_main_button(tab)
   expect tab.stored_keys(:local) == ["fewest-scraps"]
+}
+
+test "a trial can be played by touch, and each of its screens fits a phone" {
+  set_time_limit(120s)
+  tab = open_blank_tab()
+  tab.add_touch_screen()
+  tab.set_frame_rate(10)
+  tab.resize(320, 600)
+  tab.visit("/")
+  (game_button, trial_button) =
+    (tab.bounding_box("Start watching"), tab.bounding_box("Find your limit"))
+  expect trial_button.y + trial_button.height <= 600.0 and not trial_button.overlaps(game_button)
+  expect not tab.overflows_horizontally(css("html"))
+  tab.tap("Find your limit")
+  wait(1s)
+  box = tab.bounding_box(yard_canvas())
+  expect box.y >= -1.0 and box.y + box.height <= 600.0
+  tab.tap(yard_canvas())
+  expect rows(tab) == ["1 clockwise"]
+
+  // Its limit is step 9, which has the longest name. Its first yard is calm, and it has 14.
+  load(tab, at_last_yard("RRRRRMRMRMM", 1))
+  for label in ["Nothing spins here", "See your limit", "Yard 2, step 5, read"] {
+    expect not tab.overflows_horizontally(css("html"))
+    tab.tap(label)
+    wait(1s)
+  }
+}
+
+test "random clicks and keys break nothing in a trial, or at its end" {
+  set_time_limit(240s)
+  resume(trial_after(each("RRRRR", "RRRRMMMMRMRM"))).run_random_steps(30)
 }

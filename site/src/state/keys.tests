@@ -1,5 +1,5 @@
-import test_tabs { BrowserTab, css, wait }
-import ../helpers { at, eyes_in, head_at, rows, start_game }
+import test_tabs { BrowserTab, css, open_tab, wait }
+import ../helpers { at, eyes_in, head_at, rows, saved_game, start_game }
 
 with test_tabs
 
@@ -52,4 +52,34 @@ test "asking for a look during one doesn't spend it" {
   wait(2s)
   tab.press("l")
   expect tab.texts(css(".looks small")) == ["2 left"]
+}
+
+fn tab_to(tab: BrowserTab, target: Str) {
+  for _ in 0..30 {
+    if tab.is_focused(target) { return }
+    tab.press("tab")
+  }
+
+  panic("the Tab key doesn't reach {target}")
+}
+
+test "the keyboard alone can start a trial, play it to its end, and look back" {
+  set_time_limit(240s)
+  tab = open_tab("/")
+  tab.set_frame_rate(10)
+  tab_to(tab, "Find your limit")
+  tab.press("enter")
+  tab.press("p")
+  expect rows(tab) == ["1 clockwise"]
+  while saved_game(tab).stage != :finished {
+    wait(8s)
+    tab.press("r")
+    wait(1s)
+    tab.press("enter")
+  }
+
+  expect tab.texts(css("h2")) == ["No limit yet"]
+  tab_to(tab, css(".gallery button:first-child"))
+  tab.press("enter")
+  expect tab.is_visible("Yard 1 was at step 5: 50 scraps.")
 }

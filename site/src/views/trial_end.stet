@@ -56,7 +56,9 @@ view PastTrials() {
   <h3 id="past-title">"Your latest trials, newest first"</h3>
   <ol class="past" aria-labelledby="past-title">
     for index, outcome in play.trials.recent.reversed() key index {
-      <li>if outcome.limit is some(step) { "Step {step}" } else { "No limit yet" }</li>
+      <li>
+        if outcome.limit is some(step) { "Step {step}" } else { "No limit yet" }
+      </li>
     }
   </ol>
   if play.trials.best is some(best) { <p class="best">{wording.best_limit(best)}</p> }
