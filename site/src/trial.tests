@@ -50,7 +50,7 @@ test "a trial that's all read climbs to the last step, and leaves the game's bes
   expect buttons[6..12].all(it => it == "Next yard: the same step")
     and buttons[12] == "See your limit"
   expect heading(tab)
-    == "2,800 of 2,800 points Your limit is step 11: 12 scraps, shown a third as long"
+    == "2,800 of 2,800 points Your limit is step 11 12 scraps, shown a third as long"
   expect tab.stored(:local, "fewest-scraps") == "80" and not tab.is_visible("Copy a challenge")
   expect past_trials(tab) == ["Step 11"]
 }
@@ -114,7 +114,7 @@ test "the end of a trial offers another, and the game" {
   )
 
   tab = resume(trial_after("RRRRMMMMRMRM"))
-  expect tab.texts(css("h2")) == ["Your limit is step 5: 50 scraps"]
+  expect tab.texts(css("h2")) == ["Your limit is step 5 50 scraps"]
   tab.click(label)
   expect heading(tab) == begun
 }
@@ -173,7 +173,7 @@ test "the record has the last ten trials that were finished, and the best howeve
   }
 
   see_end(tab)
-  best = "Your best limit is step 9: 12 scraps, shown three quarters as long."
+  best = "Your best limit is step 9 (12 scraps, shown three quarters as long)."
   expect past_trials(tab) == List.filled(10, "Step 6") and tab.is_visible(best)
 
   recorded = tab.stored(:local, "trials")
@@ -242,7 +242,7 @@ test "a damaged record of trials isn't shown, and gives way to a real one" {
   load(tab, at_last_yard(to_step_6, 1))
   tab.click("Nothing spins here")
   see_end(tab)
-  expect past_trials(tab) == ["Step 6"] and tab.is_visible("Your best limit is step 6: 30 scraps.")
+  expect past_trials(tab) == ["Step 6"] and tab.is_visible("Your best limit is step 6 (30 scraps).")
 }
 
 test "a game's last reveal leaves the record of trials alone" {

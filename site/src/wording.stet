@@ -59,7 +59,7 @@ pub fn evidence_in(played: Game, round: Size) -> Text {
   evidence_at(played.step_in(round) else return "{course.scraps_in(round)} scraps")
 }
 
-fn evidence_at(step: Step) -> Text {
+pub fn evidence_at(step: Step) -> Text {
   scraps = "{trial.scraps_at(step)} scraps"
   match trial.glimpse_at(step) {
     :whole => scraps
@@ -69,7 +69,7 @@ fn evidence_at(step: Step) -> Text {
   }
 }
 
-pub fn step_name(step: Step) -> Text { "step {step}: {evidence_at(step)}" }
+pub fn step_name(step: Step) -> Text { "step {step} ({evidence_at(step)})" }
 
 // Where the button after a reveal leads.
 pub fn way_on(playing: Game, marked: Card) -> Text {
@@ -93,10 +93,6 @@ pub fn recollection(played: Game, round: Size) -> Text {
 }
 
 pub fn best_limit(best: Step) -> Text { "Your best limit is {step_name(best)}." }
-
-pub fn limit_found(limit: Step?) -> Text {
-  "Your limit is {step_name(limit else return "No limit yet")}"
-}
 
 pub fn finding(fewest_scraps: Int?) -> Text {
   scraps = fewest_scraps else return "The wind wins this time"

@@ -81,5 +81,5 @@ test "the keyboard alone can start a trial, play it to its end, and look back" {
   expect tab.texts(css("h2")) == ["No limit yet"]
   tab_to(tab, css(".gallery button:first-child"))
   tab.press("enter")
-  expect tab.is_visible("Yard 1 was at step 5: 50 scraps.")
+  expect tab.is_visible("Yard 1 was at step 5 (50 scraps).")
 }

@@ -12,7 +12,11 @@ pub view TrialEnd(finished: Game) {
     <p>
       "{wording.number(finished.points())} of {wording.number(finished.possible_points())} points"
     </p>
-    <h2>{wording.limit_found(finished.limit())}</h2>
+    if finished.limit() is some(step) {
+      <h2>"Your limit is step {step}" <span>{wording.evidence_at(step)}</span></h2>
+    } else {
+      <h2>"No limit yet"</h2>
+    }
   </hgroup>
   <p class="hint">
     "A limit is the hardest step where you read at least two yards with whirls, and no fewer than you misread."

@@ -18,7 +18,7 @@ fn fooled_by_a_bend() -> Game {
 test "the end draws each yard at its step, read or misread, and marks the limit" {
   set_time_limit(120s)
   tab = resume(fooled_by_a_bend())
-  expect tab.texts(css("h2")) == ["Your limit is step 5: 50 scraps"]
+  expect tab.texts(css("h2")) == ["Your limit is step 5 50 scraps"]
   expect tab.texts(css(".path .limit")) == ["5"]
   (lines, stops) = (tab.bounding_boxes(css(".step text")), tab.bounding_boxes(css(".stop")))
   expect lines[10].y < lines[0].y and stops.size == 13
@@ -42,7 +42,7 @@ test "any yard of a trial can be seen again, at the step where it was played" {
   tab = resume(played)
   expect tab.texts(css(".gallery .read")) == ["1", "2", "4", "7", "9", "12"]
   tab.click("Yard 10, step 6, calm, misread")
-  expect tab.is_visible("Yard 10 was at step 6: 30 scraps.")
+  expect tab.is_visible("Yard 10 was at step 6 (30 scraps).")
   expect rows(tab) == ["1 Stray The wind only bends here −30", "This yard −30 of 100"]
 
   tab.click("Yard 3, step 7, misread")
