@@ -91,7 +91,12 @@ pub fn Game.link_number(self) -> Number? {
 // The step of a yard that a trial has reached. It's none in a course.
 pub fn Game.step_in(self, round: Size) -> Step? { (try @steps)[round] }
 
-pub fn Game.yard_in(self, round: Size) -> Yard { deal(@number, round, @step_in(round)) }
+pub fn Game.yard_in(self, round: Size) -> Yard {
+  claim if @steps is none { identical(result, course.deal(@number, round)) }
+  claim if @steps is some(steps) { identical(result, trial.deal(@number, round, steps[round])) }
+
+  deal(@number, round, @step_in(round))
+}
 
 // A yard that has a step is a trial's, and any other is a course's.
 pub fn deal(number: Number, round: Size, step: Step?) -> Yard {

@@ -92,17 +92,28 @@ pub fn limit(steps: [Step], cards: [Card]) -> Step? {
   // One lucky yard never sets a limit.
   claim if result is some(step) {
     any later in 0..cards.size {
-      any earlier in 0..later {
-        every round in [earlier, later] {
-          steps[round] == step and cards[round].is_read() and cards[round].whirls > 0
-        }
-      }
+      is_read_at(step, steps[later], cards[later])
+        and any earlier in 0..later { is_read_at(step, steps[earlier], cards[earlier]) }
     }
   }
 
   for step in reverse 1..=last_step {
     var reads = 0, misreads = 0
     for round, marked in cards {
+      invariant reads == range_list(0, round).count(i => is_read_at(step, steps[i], cards[i]))
+      invariant misreads
+        == range_list(0, round).count(i => steps[i] == step and not cards[i].is_read())
+      invariant if reads >= 1 {
+        any i in 0..round { is_read_at(step, steps[i], cards[i]) }
+      }
+
+      invariant if reads >= 2 {
+        any later in 0..round {
+          is_read_at(step, steps[later], cards[later])
+            and any earlier in 0..later { is_read_at(step, steps[earlier], cards[earlier]) }
+        }
+      }
+
       if steps[round] != step { continue }
       if not marked.is_read() { misreads += 1 } else if marked.whirls > 0 { reads += 1 }
     }
@@ -114,11 +125,15 @@ pub fn limit(steps: [Step], cards: [Card]) -> Step? {
 }
 
 // What README.md asks of a limit. A calm yard counts only if it's misread.
-pub spec fn qualifies(step: Step, steps: [Step], cards: [Card]) -> Bool {
+spec fn qualifies(step: Step, steps: [Step], cards: [Card]) -> Bool {
   require cards.size <= steps.size
 
   rounds = range_list(0, cards.size)
-  reads = rounds.count(i => steps[i] == step and cards[i].is_read() and cards[i].whirls > 0)
+  reads = rounds.count(i => is_read_at(step, steps[i], cards[i]))
   misreads = rounds.count(i => steps[i] == step and not cards[i].is_read())
   reads >= 2 and reads >= misreads
+}
+
+spec fn is_read_at(step: Step, played_at: Step, marked: Card) -> Bool {
+  played_at == step and marked.is_read() and marked.whirls > 0
 }

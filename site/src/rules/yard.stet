@@ -98,6 +98,8 @@ fn side_passed(eye: Eye, scrap: Scrap) -> Side? {
 // Scraps go round the eyes first. Then they go round the decoys in the same way, so that a cluster
 // gives nothing away, and the rest fill the gaps.
 fn scatter(edit rng: Rng, brewed: Weather, count: ScrapCount, glimpse: Glimpse) -> List<Scrap> {
+  claim every scrap in result { scrap.glimpse == glimpse }
+
   var decoys = brewed.decoys()
   rng.shuffle(edit decoys)
   var wanted = Deque<Vector>()
