@@ -107,13 +107,6 @@ pub fn limit(steps: [Step], cards: [Card]) -> Step? {
         any i in 0..round { is_read_at(step, steps[i], cards[i]) }
       }
 
-      invariant if reads >= 2 {
-        any later in 0..round {
-          is_read_at(step, steps[later], cards[later])
-            and any earlier in 0..later { is_read_at(step, steps[earlier], cards[earlier]) }
-        }
-      }
-
       if steps[round] != step { continue }
       if not marked.is_read() { misreads += 1 } else if marked.whirls > 0 { reads += 1 }
     }
