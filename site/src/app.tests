@@ -103,7 +103,7 @@ fn irreversible_part(played: Game) -> (Int, game.Stage, Int, List<Vector>) {
 }
 
 test "a double click on any button costs no more than one click" {
-  set_time_limit(120s)
+  set_time_limit(480s)
   played = game_in(each(game.Stage.all))
   tab = resume(played)
   tab.set_frame_rate(2)

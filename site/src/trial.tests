@@ -283,3 +283,13 @@ test "random clicks and keys break nothing in a trial, or at its end" {
   set_time_limit(240s)
   resume(trial_after(each("RRRRR", "RRRRMMMMRMRM"))).run_random_steps(30)
 }
+
+test "a double click on the last yard's button stops at the trial's end" {
+  set_time_limit(120s)
+  tab = resume(at_last_yard(to_step_6, 1))
+  tab.click("Nothing spins here")
+  wait(1s)
+  tab.point_at("See your limit", each(30.0, 300.0), 10.0)
+  tab.double_click("See your limit")
+  expect tab.texts(css("h2")) == ["Your limit is step 6 30 scraps"]
+}
