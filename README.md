@@ -45,13 +45,13 @@ It's written in Stet, whose pages are experimental. It has been tried only in Ch
 
 ## Choices where the brief is silent
 
-- A yard is 20 m wide and has from none to three whirls. The first, second and last always have some.
+- A yard is 20 m wide and has from none to three whirls. A game's first, second and last have some.
 - You get five pins, and three looks of seven seconds that all show the same scraps. You can answer
   once the first look is over.
 - A pin within 0.5 m of an eye earns 100, falling to 40 at 2 m. The wrong spin earns a quarter, and a
   stray costs 30, so a yard can score below zero. Placing no pins where nothing spins earns 100.
-- You *read* a yard by pinning every whirl with its spin, and nothing else. Your result is the fewest
-  scraps in a yard that you read, leaving out any where nothing spins.
+- You *read* a yard by pinning every whirl with its spin, and nothing else. A game's result is the
+  fewest scraps in a yard that you read, leaving out any where nothing spins.
 - "Several sides" means three of left, right, above and below, each passed by a different scrap that's
   going round the eye between 0.6 and 2.2 m from it. Decoys get such scraps too while there are any
   left, so that a cluster isn't a clue.
@@ -79,22 +79,34 @@ It's written in Stet, whose pages are experimental. It has been tried only in Ch
 - A game's points are the sum of its yards'. Its result is the fewest scraps of any yard that was
   read and had a whirl, and there's none if there was no such yard. The best ever becomes the lesser
   of itself and that result. That the page saves it is only tested.
-- Each yard has fewer scraps than the one before.
+- Each yard of a game has fewer scraps than the one before. Each step of a trial has fewer than the
+  last, or as many that show for less time.
 - A game marks each of its eight yards once, in order, against that yard's own eyes, and never changes
-  a marking. A yard starts with no pins and three looks, and allows no more than five pins.
+  a marking. So does a trial, up to its twelfth yard with whirls, where it ends. A yard starts with no
+  pins and three looks, and allows no more than five pins.
+- A trial starts at step 5, and each later step is what the marking before it gives. Each yard's scraps
+  have its step's share of their usual time, and at most two yards are calm. That the draws are even,
+  and the winds fresh, is only tested.
+- A trial's limit is the hardest step that qualifies, and there's none only if no step does. So it
+  always takes two different yards with whirls that were read at that step.
+- The record of trials takes one only once its last yard is marked, and not if it's already among the
+  last ten. It drops only the oldest, and its best becomes the harder of itself and the new limit. A
+  game doesn't change it, and a trial doesn't change the game's best. That the page saves it at the
+  last reveal, from any tab, is only tested.
 - Until the reveal, you can add a pin if there's room, and move, reverse or remove any that's there.
   Each does just that to that pin, except that a pin is kept 0.6 m inside the fence. After the reveal,
   the pins stay as they are until the next yard, or for good after the last. Turning taps, loops and
   keys into those changes is only tested, except that a gesture never names a pin that isn't there.
 
-**Checked as each yard is dealt,** with a proof that no yard that breaks these gets through:
+**Checked as each yard is dealt,** in a game and at every step of a trial, with a proof that no yard
+that breaks these gets through:
 
 - Every whirl has scraps passing on at least three sides, as that's defined above, and each of them
   shows inside the fence and within the look. Working out where a scrap is at a given moment is only
   tested.
 - Every answer is a place where the combined wind stands still, at least 2.8 m inside the fence. At
   16 points that are 1.3 m from it, the wind goes round it the way that it's said to spin.
-- A yard has at most three whirls, and the first, second and last have at least one.
+- A yard has at most three whirls, and a game's first, second and last have at least one.
 - No two eyes are within 3.8 m of each other, and no decoy is within 2.6 m of an eye.
 - Every yard has one hat, a bend and a parting. Each parting is a still place inside the fence, and no
   bend is said to curve against the combined wind. That scraps circle neither is only tested, and
@@ -104,9 +116,11 @@ That dealing always comes to an end is only tested.
 
 **Checked as a save is read:**
 
-- Every marking in a saved game is what its pins earn in its yard, with a proof that no other gets
-  through. That a game which was really played is always accepted is only tested.
-- The best ever is a count that some yard has.
+- Every marking in a saved game or trial is what its pins earn in its yard, and a trial's steps are
+  what its markings give, with a proof that no other gets through. That one which was really played is
+  always accepted is only tested.
+- The game's best ever is a count that some yard has.
+- The record has at most ten trials, none of which beats its best. With fewer, one of them set it.
 
 These catch a damaged save, but don't stop someone from writing one that could have been played.
 
@@ -119,10 +133,13 @@ These catch a damaged save, but don't stop someone from writing one that could h
   wind with a doubtful one is thrown away. Tests compare the search with a sweep of the whole yard on
   600 winds, and drop scraps to see that they circle each eye, the right way, and circle no decoy.
 - The formula for the wind, and that scraps and ribbons move with it.
-- What the page shows, including that it draws the yard that's marked. Tests play whole games in
-  Chromium, read back the scores, and read the canvas's pixels for scraps in all eight yards, and for
-  pins, ribbons and markers. They also see that a look begins with the whole yard in sight in windows
-  of 24 shapes, and that a double click on a button costs no more than one click.
+- That the counts of what fooled you agree with the reveals, and that the page is the same for a calm
+  yard as for any other until its reveal.
+- What the page shows, including that it draws the yard that's marked. Tests play whole games and
+  trials in Chromium, and read back the scores, the path and the record. They read the canvas's pixels
+  for scraps in all eight yards and at step 11, and for pins, ribbons and markers. They also see that a
+  look begins with the whole yard in sight in windows of 24 shapes, and that a double click on a game's
+  button costs no more than one click.
 
 Nobody has listened to the sound, and the difficulty hasn't been tried on players. The game depends on
 sight, so there's no way to play it with a screen reader alone.
@@ -130,8 +147,10 @@ sight, so there's no way to play it with a screen reader alone.
 ## The code
 
 In site/src, rules/ has the wind, the dealing and the scoring, with no vars or views. paint/ draws on
-the canvas, state/ has the vars, and views/ has the markup.
+the canvas, state/ has the vars, and views/ has the markup. A trial is a `Game` that has steps, so the
+two share their pins, looks, marking and saving.
 
 It uses Stet's look, icons, dialog, toasts, tooltips and shortcuts. It leaves extra/gestures, which is
 for panning and zooming, and holds back the start of a stroke that a loop needs. It leaves
-extra/data_table too, since a yard's results are a short list with a total, and have no columns to sort.
+extra/data_table too, since a yard's results and a trial's counts and record are short lists, and have
+no columns to sort.
