@@ -14,12 +14,36 @@ It's written in Stet, whose pages are experimental. It has been tried only in Ch
     stet prove
     stet release        # writes the site to site/dist
 
+## Questions for the owner
+
+- Should Undo take back a look or a reveal? Each is a thing that you did in the yard, but no look is
+  ever given back, and the pins stay as they are once the wind has been seen. Those rules are kept, so
+  Undo takes back only changes to the pins, and only until the reveal.
+- Should a double click on Undo take back one thing or two? On the other buttons it costs no more than
+  one click. Here every press counts, however quick, so that you can go back several things at speed.
+
 ## Playing
 
 - Tap the yard to place a pin, or draw a loop round an eye the way that it spins.
 - Tap a pin to reverse it. Drag it to move it, or over the fence to take it out.
+- Undo takes back your last change to the pins, and so on to the start of the yard.
 - With a keyboard, the arrows aim, P pins or reverses, X takes out, S switches the spin, L looks
-  again and R reveals.
+  again and R reveals. U undoes, as does Ctrl+Z, or Command+Z on a Mac.
+- After a reveal, "Show what the scraps told you" draws every scrap's track. No marker, label or pin
+  hides one, and each eye's place and spin still show.
+
+## Undo
+
+- Placing, moving, reversing or taking out a pin is one thing, whether by pointer, button or key. So is
+  a whole drag or loop, even a drag that ends where it began.
+- Undo leaves the pins exactly as they were before that thing, in place, spin and order. A yard scores
+  just as if what was undone had never been done. It costs nothing, and there's no redo.
+- Aiming, choosing the next spin, looking again and anything that was refused don't count, and Undo
+  leaves them as they are.
+- With nothing to take back, the button is disabled and the keys do nothing. A key that's held down
+  undoes once. Undoing in the middle of a drag or a loop drops that too.
+- A reveal, a reload or abandoning forgets what could have been undone. A reload keeps the pins.
+- The button shares a row with "Look again", so it doesn't push the main button down.
 
 ## The trial
 
