@@ -17,6 +17,8 @@ pub const looks_per_yard = 3
 
 const pin_margin = 30.0
 
+pub type Pins = List<Pin> where it.size <= most_pins
+
 pub type Stage = guessing | revealed | finished
 pub Stage is Json
 
@@ -145,7 +147,17 @@ pub fn Game.change_pins(edit self, change: PinChange) -> Bool {
   true
 }
 
-spec fn is_possible(change: PinChange, pins: [Pin]) -> Bool {
+// Returns false once the wind has been seen.
+pub fn Game.restore_pins(edit self, earlier: Pins) -> Bool {
+  claim result == (old @stage == :guessing)
+  claim identical(self, if result { Game { ..old self, pins: earlier } } else { old self })
+
+  if @stage != :guessing { return false }
+  @pins = earlier
+  true
+}
+
+pub spec fn is_possible(change: PinChange, pins: [Pin]) -> Bool {
   match change {
     :add(_) => pins.size < 5
     :move(i, _) | :flip(i) | :remove(i) => 0 <= i < pins.size
@@ -153,7 +165,7 @@ spec fn is_possible(change: PinChange, pins: [Pin]) -> Bool {
 }
 
 // The change does what was asked to one pin, and leaves the others alone.
-spec fn is_made(change: PinChange, before: [Pin], after: [Pin]) -> Bool {
+pub spec fn is_made(change: PinChange, before: [Pin], after: [Pin]) -> Bool {
   require is_possible(change, before)
 
   match change {
