@@ -76,9 +76,16 @@ h1 { flex: 1; margin: 0; font: italic 600 1.9rem / 1.1 var(--font-heading) }
 .choices button { flex: 1 }
 .hint { color: var(--muted-foreground) }
 
-.looks { display: flex; align-items: center; gap: 0.75rem }
+/* Undo has no row of its own, which would push the main button down a phone's screen. */
+.tools { container-type: inline-size; display: flex; gap: 0.5rem }
+.looks { flex: 1; min-width: 0; display: flex; align-items: center; gap: 0.5rem }
 .looks progress { flex: 1; min-width: 0 }
 .looks small { white-space: nowrap }
+
+/* The look's progress needs the room more than the icons do. */
+@container (max-width: 21rem) {
+  .tools svg { display: none }
+}
 
 .segmented { display: flex; width: 100% }
 .segmented button { flex: auto }

@@ -21,6 +21,13 @@ pub fn start_game() -> BrowserTab {
   tab
 }
 
+// Once the look is over, the pins are all that's drawn.
+pub fn after_a_look() -> BrowserTab {
+  tab = start_game()
+  wait(8s)
+  tab
+}
+
 // A game in which no pin was placed, which has got to the start of a yard.
 pub fn game_at(number: Number, round: Round) -> Game {
   var played = Game(number)

@@ -31,6 +31,12 @@ pub fn apply(change: PinChange) {
   }
 }
 
+pub fn undo() {
+  if not play.undo() { return }
+  @press = none
+  sound.knock()
+}
+
 fn place_of(event: PointerEvent) -> Vector {
   Vector { x: event.x, y: event.y } * (ground.side / event.width)
 }

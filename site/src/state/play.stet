@@ -10,12 +10,20 @@ import ../rules/record { Record }
 import ../rules/ribbon
 import ../rules/save
 import ../rules/scrap { look_seconds }
+import ../rules/takebacks { Takebacks }
 import ./sound
 
 const settling_seconds = 0.7
 
 // It's kept for the tab, so a reload doesn't lose it, and two tabs don't share it.
-live saved = storage.slot<Game?>("game", none, from_text: save.read, area: :session)
+live saved = storage.slot<Game?>(
+  "game",
+  none,
+  from_text: save.read,
+  area: :session,
+  // Back can return to a page whose game has since been played on, or replaced, by another page.
+  on.outside_change: forget_takebacks(),
+)
 
 // The fewest scraps from which anyone at this browser has read a yard.
 live saved_record = storage.slot<Record?>("fewest-scraps", none)
@@ -42,6 +50,9 @@ pub live set_aside: Game? = if @game is none and @saved.value?.stage != some(:fi
 
 pub live is_guessing = @game?.stage == some(:guessing)
 pub live pins: List<Pin> = @game?.pins else []
+
+var takebacks = Takebacks()
+pub live can_undo = @is_guessing and not @takebacks.earlier.is_empty()
 
 // An earlier yard that the player has chosen to see again, once the game is over.
 var recalled: Size? = none
@@ -98,6 +109,7 @@ fn begin(take chosen: Game) {
 
 fn switch_to(next: Game?) {
   @saved.set(next)
+  forget_takebacks()
   @recalled = none
   @look = none
 }
@@ -125,10 +137,18 @@ pub fn take_look() {
 }
 
 // Returns false if the change is refused.
-pub fn change_pins(change: PinChange) -> Bool { update(it => it.change_pins(change)) }
+pub fn change_pins(change: PinChange) -> Bool {
+  update(it => @takebacks.change_pins(edit it, change))
+}
+
+// Returns false if there's nothing to take back.
+pub fn undo() -> Bool { update(it => @takebacks.undo(edit it)) }
+
+fn forget_takebacks() { @takebacks = Takebacks() }
 
 pub fn reveal_wind() {
   if not (@can_reveal and update(it => it.reveal())) { return }
+  forget_takebacks()
   @look = none
   if @card is some(marked) { sound.announce(marked.is_read()) }
   if @game is some(played) and played.fewest_scraps() is not none {

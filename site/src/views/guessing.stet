@@ -21,7 +21,13 @@ pub view Guessing(playing: Game) {
       "Tap a pin to reverse it. Drag it to move it, or over the fence to take it out."
     }
   </p>
-  <Looks left={playing.looks_left}/>
+  <div class="tools">
+    <button disabled={not play.can_undo} on.click={pinning.undo()}>
+      <Icon name={icons.undo_2}/>
+      "Undo"
+    </button>
+    <Looks left={playing.looks_left}/>
+  </div>
   <div class="segmented" role="group" aria-label="Spin of the next pin">
     for spin in Spin.all {
       <button aria-pressed={spin == pinning.spin} on.click={pinning.choose_spin(spin)}>

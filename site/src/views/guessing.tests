@@ -1,16 +1,9 @@
 import test_tabs { BrowserTab, css, wait }
 import ../helpers {
-  at, head_at, pixel, point, rows, saved_game, start_game, stroke, tap, yard_canvas,
+  after_a_look, at, head_at, pixel, point, rows, saved_game, start_game, stroke, tap, yard_canvas,
 }
 
 with test_tabs
-
-// Once the look is over, the pins are all that's drawn.
-fn after_a_look() -> BrowserTab {
-  tab = start_game()
-  wait(8s)
-  tab
-}
 
 test "a tap places a pin with the chosen spin, and another reverses it" {
   tab = after_a_look()

@@ -1,0 +1,153 @@
+// These undo slips on the page.
+import json
+import test_tabs { BrowserTab, css, open_blank_tab, wait }
+import ./helpers {
+  after_a_look, answer, at, game_at, head_at, press_main_button, resume, rows, saved_game,
+  start_game, stroke, tap, trial_after, wind_number, yard_canvas,
+}
+import ./rules/pin { Pin }
+import ./rules/vector { Vector }
+
+with test_tabs
+
+fn meters(x: F64, y: F64) -> Vector { at(x, y) * 50.0 }
+
+fn pins(tab: BrowserTab) -> List<Pin> { saved_game(tab).pins }
+
+test "a pin that was reversed by mistake earns its full points after Undo" {
+  set_time_limit(120s)
+  tab = after_a_look()
+  for _ in 0..2 { tap(tab, meters(4.7, 14.5)) }
+  expect rows(tab) == ["1 counterclockwise"]
+  tab.click("Undo")
+  expect rows(tab) == ["1 clockwise"] and head_at(tab, meters(4.7, 14.5)) == :coral
+  press_main_button(tab)
+  expect rows(tab).last() == "This yard 100 of 100"
+}
+
+test "a pin that was dragged over the fence comes back with its place, spin and number" {
+  set_time_limit(120s)
+  tab = resume(game_at(wind_number, 1))
+  tab.click("counterclockwise")
+  for place in [meters(5.3, 8.1), meters(11.8, 15.0), meters(16.0, 3.0)] { tap(tab, place) }
+  placed = pins(tab)
+  stroke(tab, [meters(5.3, 8.1), meters(-0.4, 8.1)])
+  expect pins(tab) == placed[1..]
+  tab.click("Undo")
+  expect pins(tab) == placed and rows(tab).size == 3 and head_at(tab, meters(5.3, 8.1)) == :teal
+  tab.click("Undo")
+  expect pins(tab) == placed[..2]
+  press_main_button(tab)
+  expect saved_game(tab).cards[1].is_read() and rows(tab).last() == "This yard 200 of 200"
+}
+
+test "a whole loop, a whole drag and a press of a pin's button are one thing each" {
+  set_time_limit(120s)
+  tab = after_a_look()
+  expect tab.is_disabled("Undo")
+  stroke(tab, [meters(10.0, 8.0), meters(12.0, 10.0), meters(10.0, 12.0), meters(8.0, 10.0)])
+  looped = pins(tab)
+  stroke(tab, [meters(10.0, 10.0), meters(8.0, 7.0), meters(6.0, 6.0), meters(4.0, 4.0)])
+  tab.click("Reverse pin 1")
+  expect head_at(tab, meters(4.0, 4.0)) == :teal
+  tab.click("Undo")
+  expect head_at(tab, meters(4.0, 4.0)) == :coral
+  tab.click("Undo")
+  expect pins(tab) == looped and head_at(tab, meters(10.0, 10.0)) == :coral
+  tab.click("Undo")
+  expect rows(tab).is_empty() and tab.is_enabled("Nothing spins here") and tab.is_disabled("Undo")
+}
+
+test "a refused pin, a swipe, a look and choosing a spin don't count, and are left as they are" {
+  set_time_limit(120s)
+  tab = after_a_look()
+  for i in 1..=5 { tap(tab, at(140.0 * F64(i), 500.0)) }
+  five = pins(tab)
+  tap(tab, at(840.0, 500.0))
+  stroke(tab, [at(200.0, 800.0), at(600.0, 800.0)])
+  tab.click("counterclockwise")
+  tab.click("Look again")
+  tab.click("Undo")
+  expect pins(tab) == five[..4] and tab.attribute("counterclockwise", "aria-pressed") == "true"
+  expect tab.texts(css(".looks small")) == ["1 left"]
+  tap(tab, at(500.0, 200.0))
+  expect rows(tab).last() == "5 counterclockwise"
+  tab.click("Undo")
+  expect pins(tab) == five[..4]
+}
+
+test "a drag that ends where it began is one thing, so undoing it doesn't cost the pin" {
+  tab = start_game()
+  tap(tab, at(200.0, 200.0))
+  stroke(tab, [at(200.0, 200.0), at(400.0, 400.0), at(200.0, 200.0)])
+  tab.click("Undo")
+  expect rows(tab) == ["1 clockwise"]
+}
+
+test "each press of Undo counts, however quick" {
+  tab = start_game()
+  for i in 1..=3 { tap(tab, at(200.0 * F64(i), 500.0)) }
+  tab.double_click("Undo")
+  expect rows(tab) == ["1 clockwise"]
+}
+
+test "nothing from an abandoned game can be undone in the next" {
+  set_time_limit(120s)
+  tab = after_a_look()
+  for x in [200.0, 600.0] { tap(tab, at(x, 500.0)) }
+  tab.click("How to play")
+  tab.click("Abandon this game")
+  tab.click(each("Start watching", "Find your limit"))
+  expect rows(tab).is_empty() and tab.is_disabled("Undo")
+}
+
+test "nothing from one yard can be undone in the next" {
+  set_time_limit(120s)
+  tab = start_game()
+  for x in [200.0, 600.0] { tap(tab, at(x, 500.0)) }
+  expect tab.is_enabled("Undo")
+  answer(tab)
+  expect not tab.is_visible("Undo")
+  press_main_button(tab)
+  expect rows(tab).is_empty() and tab.is_disabled("Undo")
+}
+
+test "going Back to a page can't undo what has been played since" {
+  tab = start_game()
+  for x in [200.0, 600.0] { tap(tab, at(x, 500.0)) }
+  tab.visit("/")
+  tap(tab, at(400.0, 200.0))
+  tab.back()
+  expect rows(tab).size == 3 and tab.is_disabled("Undo")
+}
+
+test "Undo works when the browser won't save the game" {
+  tab = start_game()
+  tab.set_storage_full(true)
+  for x in [200.0, 600.0] { tap(tab, at(x, 500.0)) }
+  tab.click("Undo")
+  expect rows(tab) == ["1 clockwise"] and tab.is_enabled("Undo")
+}
+
+test "on a phone, Undo fits in the row of the looks, and makes it no taller" {
+  set_time_limit(120s)
+  tab = open_blank_tab()
+  tab.add_touch_screen()
+  tab.set_frame_rate(2)
+  tab.store(:session, "game", json.encode(trial_after("RRRR")))
+  tab.visit("/")
+  for (width, height) in [(320, 600), (360, 700), (390, 844), (641, 360), (844, 390)] {
+    tab.resize(width, height)
+    (undo, look) = (tab.bounding_box("Undo"), tab.bounding_box("Look again"))
+    expect undo.y == look.y and undo.height == look.height and look.height <= 44.0
+    expect tab.bounding_box(css(".tools")).height == look.height
+    expect tab.bounding_box(css("progress")).width >= 40.0
+    expect not tab.overflows_horizontally(css("html"))
+  }
+
+  tab.resize(390, 844)
+  tab.tap(yard_canvas())
+  expect rows(tab) == ["1 clockwise"]
+  tab.tap("Undo")
+  expect rows(tab).is_empty()
+}
