@@ -2,7 +2,7 @@
 import json
 import test_tabs { BrowserTab, css, open_blank_tab, wait }
 import ./helpers {
-  after_a_look, answer, at, game_at, head_at, press_main_button, resume, rows, saved_game,
+  after_a_look, answer, at, game_at, head_at, point, press_main_button, resume, rows, saved_game,
   start_game, stroke, tap, trial_after, wind_number, yard_canvas,
 }
 import ./rules/pin { Pin }
@@ -56,6 +56,13 @@ test "a whole loop, a whole drag and a press of a pin's button are one thing eac
   expect pins(tab) == looped and head_at(tab, meters(10.0, 10.0)) == :coral
   tab.click("Undo")
   expect rows(tab).is_empty() and tab.is_enabled("Nothing spins here") and tab.is_disabled("Undo")
+  emptied = saved_game(tab)
+  tab.press("u")
+  expect saved_game(tab) == emptied and tab.is_disabled("Undo")
+
+  // The keys are still heard, though the button that had the focus has been disabled.
+  tab.press("p")
+  expect rows(tab) == ["1 clockwise"]
 }
 
 test "a refused pin, a swipe, a look and choosing a spin don't count, and are left as they are" {
@@ -91,6 +98,60 @@ test "each press of Undo counts, however quick" {
   expect rows(tab) == ["1 clockwise"]
 }
 
+test "in a trial, the keys undo and leave the aim alone, and a reload keeps only the pins" {
+  set_time_limit(120s)
+  tab = resume(trial_after(""))
+  for key in ["p", "right", "right", "right", "right", "p"] { tab.press(key) }
+  both = pins(tab)
+  tab.press("x")
+  expect pins(tab) == both[..1]
+  tab.press("u")
+  expect pins(tab) == both and both[1].place == meters(12.0, 10.0)
+  tab.press(each("ctrl+z", "meta+z"))
+  expect pins(tab) == both[..1]
+
+  // The next pin goes where the aim is.
+  tab.press("p")
+  expect pins(tab) == both
+  tab.press("u")
+  tab.reload()
+  expect pins(tab) == both[..1] and rows(tab) == ["1 clockwise"] and tab.is_disabled("Undo")
+}
+
+test "a held key undoes once, and none redoes or undoes behind the help" {
+  tab = start_game()
+  for i in 1..=3 { tap(tab, at(200.0 * F64(i), 500.0)) }
+  tab.key_down("u")
+  tab.key_repeat("u")
+  tab.key_up("u")
+  for key in ["ctrl+shift+z", "ctrl+y"] { tab.press(key) }
+  tab.click("How to play")
+  tab.press("u")
+  expect pins(tab).size == 2
+}
+
+test "undoing during a drag drops it, since the pin that's held may get another number" {
+  tab = start_game()
+  for x in [200.0, 600.0] { tap(tab, at(x, 500.0)) }
+  both = pins(tab)
+  tab.click("Remove pin 1")
+  point(tab, at(600.0, 500.0))
+  tab.pointer_down()
+  point(tab, at(800.0, 800.0))
+  tab.press("u")
+  tab.pointer_up()
+  expect pins(tab) == both
+}
+
+test "with nothing to take back, the key leaves a press alone" {
+  tab = start_game()
+  point(tab, at(600.0, 500.0))
+  tab.pointer_down()
+  tab.press("u")
+  tab.pointer_up()
+  expect rows(tab) == ["1 clockwise"]
+}
+
 test "nothing from an abandoned game can be undone in the next" {
   set_time_limit(120s)
   tab = after_a_look()
@@ -107,7 +168,9 @@ test "nothing from one yard can be undone in the next" {
   for x in [200.0, 600.0] { tap(tab, at(x, 500.0)) }
   expect tab.is_enabled("Undo")
   answer(tab)
-  expect not tab.is_visible("Undo")
+  revealed = saved_game(tab)
+  for key in ["u", "ctrl+z"] { tab.press(key) }
+  expect saved_game(tab) == revealed and not tab.is_visible("Undo")
   press_main_button(tab)
   expect rows(tab).is_empty() and tab.is_disabled("Undo")
 }

@@ -8,7 +8,7 @@ import ../rules/vector { Vector }
 import ./pinning
 import ./play
 
-pub type Action = left | right | up | down | pin | remove | switch_spin | look | answer
+pub type Action = left | right | up | down | pin | remove | undo | switch_spin | look | answer
 
 pub const commands: List<Command<Action>> = [
   Command { id: :left, label: "Aim left", keys: "left" },
@@ -17,6 +17,8 @@ pub const commands: List<Command<Action>> = [
   Command { id: :down, label: "Aim down", keys: "down" },
   Command { id: :pin, label: "Place or reverse a pin", keys: "p" },
   Command { id: :remove, label: "Take a pin out", keys: "x" },
+  Command { id: :undo, label: "Undo", keys: "u" },
+  Command { id: :undo, label: "Undo", keys: "mod+z" },
   Command { id: :switch_spin, label: "Switch the next spin", keys: "s" },
   Command { id: :look, label: "Look again", keys: "l" },
   Command { id: :answer, label: "Reveal the wind", keys: "r" },
@@ -43,6 +45,7 @@ pub fn press(event: KeyEvent) {
     _ if event.repeat => {}
     :pin => pin_at_aim()
     :remove => if aimed_pin() is some(index) { pinning.apply(:remove(index)) }
+    :undo => pinning.undo()
     :switch_spin => pinning.choose_spin(pinning.spin.reversed())
     :look => play.take_look()
     :answer => play.reveal_wind()

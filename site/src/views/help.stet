@@ -24,6 +24,9 @@ pub view Help(on.close) {
         <p>
           "The wrong spin earns a quarter of that, and a stray pin costs {-stray_points}. A pin claims one whirl at most, and your pins are paired with whirls for your best total. If nothing spins, saying so earns {full_points}."
         </p>
+        <p>
+          "Undo takes back your last change to the pins, and so on to the start of the yard. It costs nothing, and works until the reveal."
+        </p>
         <TrialRules/>
       </div>
       <div class="keys"><shortcuts.Sheet commands={keys.commands}/></div>

@@ -1,4 +1,4 @@
-import test_tabs { open_blank_tab, open_tab, role }
+import test_tabs { css, open_blank_tab, open_tab, role }
 
 with test_tabs
 
@@ -18,6 +18,14 @@ test "the help lists every key, and fits, in a window of any width" {
   tab.click("How to play")
   for command in keys.commands { expect tab.is_visible(command.label) }
   expect not tab.overflows_horizontally(role(:dialog))
+}
+
+test "the help explains Undo, and lists both of its keys" {
+  tab = open_tab("/")
+  tab.click("How to play")
+  expect tab.has_text(role(:dialog), "Undo takes back your last change to the pins")
+  listed = tab.texts(css(".keys dl")).join("")
+  expect listed.contains("Undo U") and listed.contains("Undo Ctrl Z")
 }
 
 test "a phone's help leaves the keys out" {
