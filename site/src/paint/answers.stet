@@ -14,9 +14,33 @@ const backing = "rgb(10 16 34 / 0.86)"
 const decoy_color = "#cfd6ea"
 
 pub fn paint(brush: Brush, shown: Weather, marks: [Mark], seconds: F64) {
+  paint_decoys(brush, shown)
+  for eye in shown.eyes { paint_eye(brush, eye, seconds) }
+  paint_names_and_marks(brush, shown, marks)
+}
+
+pub fn paint_all_but_eyes(brush: Brush, shown: Weather, marks: [Mark]) {
+  paint_decoys(brush, shown)
+  paint_names_and_marks(brush, shown, marks)
+}
+
+// These fit inside the tracks that pass an eye, and are solid enough to show between hundreds.
+pub fn paint_small_eyes(brush: Brush, eyes: [Eye], seconds: F64) {
+  for eye in eyes {
+    pins.paint_broad_arrows(brush, eye.place, eye.spin, seconds)
+    brush.at(eye.place, 0.0, () => {
+      brush.disc(Vector {}, 9.0, ink)
+      brush.disc(Vector {}, 7.5, color_of(eye.spin))
+    })
+  }
+}
+
+fn paint_decoys(brush: Brush, shown: Weather) {
   for parting in shown.partings { paint_parting(brush, parting) }
   for bend in shown.bends { paint_bend(brush, bend) }
-  for eye in shown.eyes { paint_eye(brush, eye, seconds) }
+}
+
+fn paint_names_and_marks(brush: Brush, shown: Weather, marks: [Mark]) {
   for whirl, eye in shown.eyes {
     paint_label(brush, eye.place, 56.0, wording.whirl_name(whirl), color_of(eye.spin))
   }

@@ -39,6 +39,15 @@ pub fn Brush.faded(self, opacity: F64, paint: fn()) {
   @pen.restore()
 }
 
+// Leaves all that's been painted so far with this share of its opacity.
+pub fn Brush.dim(self, share: F64) {
+  @pen.save()
+  @pen.global_composite_operation = :destination_in
+  @pen.fill_style = "rgb(0 0 0 / {share})"
+  @pen.fill_rect(0, 0, ground.side, ground.side)
+  @pen.restore()
+}
+
 // Paints with the origin at `place`, turned by `angle`, and zoomed.
 pub fn Brush.at(self, place: Vector, angle: F64, paint: fn()) {
   @pen.save()

@@ -6,6 +6,7 @@ import ../rules/vector { Vector }
 import ./brush { Brush, xy }
 
 const shadow = "rgb(20 10 4 / 0.35)"
+const track_edge = "#0f1830"
 const shadow_offset = xy(4.0, 6.0)
 
 // How much of its track a scrap drags behind it, which lets the eye see a curve.
@@ -21,6 +22,8 @@ pub fn paint(brush: Brush, scraps: [Scrap], seconds: F64) {
 
 // Every scrap's whole track at once, which is all the evidence that the player had.
 pub fn paint_tracks(brush: Brush, scraps: [Scrap]) {
+  // A dark edge sets a track off from what it crosses. Edges go first, so that none covers a track.
+  for shown in scraps { brush.arrow(shown.track, 4.2 * brush.zoom, track_edge) }
   for shown in scraps {
     brush.arrow(
       shown.track,

@@ -37,7 +37,11 @@ pub fn paint(brush: Brush, elapsed: F64) {
   if play.game is none {
     paint_showcase(brush, age)
   } else if play.card is some(marked) {
-    paint_reveal(brush, marked, age)
+    if @shows_tracks {
+      paint_evidence(brush, marked, age)
+    } else {
+      paint_reveal(brush, marked, age)
+    }
   } else {
     paint_guessing(brush, age)
   }
@@ -47,7 +51,7 @@ fn paint_showcase(brush: Brush, age: F64) {
   if showcase.shows_ribbons {
     ribbons.paint(brush, showcase.ribbons, age / unroll_seconds, age)
     brush.faded(age, () => ribbons.paint_hat(brush, showcase.ribbons, age))
-    brush.faded(2.0 * (age - 1.1), () => answers.paint(brush, showcase.sample.weather, [], age))
+    brush.faded(answer_opacity(age), () => answers.paint(brush, showcase.sample.weather, [], age))
   } else {
     brush.faded(1.0 - age, () => ribbons.paint(brush, showcase.ribbons, 1.0, age + 6.0))
     scraps.paint(brush, showcase.sample.scraps, age.floor_mod(look_seconds))
@@ -68,14 +72,26 @@ fn paint_guessing(brush: Brush, age: F64) {
 
 // The ribbons unroll under the pins, and the answers come once the player has seen them do it.
 fn paint_reveal(brush: Brush, marked: Card, age: F64) {
-  if @shows_tracks {
-    brush.faded(0.25, () => ribbons.paint(brush, play.ribbons, age / unroll_seconds, age))
-    scraps.paint_tracks(brush, play.yard.scraps)
-  } else {
-    ribbons.paint(brush, play.ribbons, age / unroll_seconds, age)
-    brush.faded(age - 0.5, () => ribbons.paint_hat(brush, play.ribbons, age))
-  }
+  ribbons.paint(brush, play.ribbons, age / unroll_seconds, age)
+  brush.faded(age - 0.5, () => ribbons.paint_hat(brush, play.ribbons, age))
+  paint_heads(brush, marked)
+  brush.faded(answer_opacity(age), () => answers.paint(brush, play.yard.weather, marked.marks, age))
+}
 
+// The reveal with its tracks. They go on last, so that nothing hides them. Next come the eyes, so
+// that a pin with the wrong spin can't pass for one, and the rest is dimmed behind them.
+fn paint_evidence(brush: Brush, marked: Card, age: F64) {
+  shown = play.yard.weather
+  brush.faded(0.5, () => ribbons.paint(brush, play.ribbons, age / unroll_seconds, age))
+  paint_heads(brush, marked)
+  brush.faded(answer_opacity(age), () => answers.paint_all_but_eyes(brush, shown, marked.marks))
+  brush.dim(0.5)
+  brush.faded(answer_opacity(age), () => answers.paint_small_eyes(brush, shown.eyes, age))
+  scraps.paint_tracks(brush, play.yard.scraps)
+}
+
+fn answer_opacity(age: F64) -> F64 { 2.0 * (age - 1.1) }
+
+fn paint_heads(brush: Brush, marked: Card) {
   for index, mark in marked.marks { pins.paint_head(brush, mark.pin, index + 1) }
-  brush.faded(2.0 * (age - 1.1), () => answers.paint(brush, play.yard.weather, marked.marks, age))
 }

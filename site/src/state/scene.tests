@@ -2,9 +2,12 @@
 import test_tabs { BrowserTab, css, open_blank_tab, wait }
 import ../helpers {
   answer, game_at, resume, saved_game, paint_at, paint_for, pin_eye, pixel, press_main_button,
-  start_game, trial_after, wind_number, yard_canvas,
+  play_on, start_game, trial_after, wind_number, yard_canvas,
 }
 import ../rules/course
+import ../rules/game { Game }
+import ../rules/pin { Pin }
+import ../rules/scrap { Scrap }
 import ../rules/vector { Vector }
 import ../rules/ribbon
 import ../rules/ground
@@ -196,5 +199,79 @@ test "a trial's look shows each scrap for just its step's time, and the reveal j
   for it in scraps {
     beyond = played.yard_in(played.round).weather.wind.carry(it.place_at(1.0), 0.2)
     expect opacity_at(tab, it.place_at(0.5)) > 200 and opacity_at(tab, beyond) < 100
+  }
+}
+
+// Each eye has a pin with the wrong spin, and the other pins stand on tracks, the hat's among them.
+fn with_pins_in_the_way(take played: Game) -> Game {
+  yard = played.yard_in(played.round)
+  hat = yard.scraps.first_where(it => it.kind == :hat) else panic("no hat")
+  on_eyes = yard.weather.eyes.map(eye => Pin { place: eye.place, spin: eye.spin.reversed() })
+  on_tracks = [hat, yard.scraps[0]].map(it => Pin { place: it.place_at(0.5), spin: :clockwise })
+  var pinned = played
+  for it in on_eyes + on_tracks { expect pinned.change_pins(:add(it)) }
+  expect pinned.reveal()
+  pinned
+}
+
+fn on_a_phone(played: Game) -> BrowserTab {
+  tab = resume(played)
+  tab.resize(390, 844, pixel_ratio: 2.5)
+  tab
+}
+
+// Only a track is so near to pure straw, or to the hat's red. A pin's coral is greener than that.
+fn has_track_at(tab: BrowserTab, place: Vector) -> Bool {
+  target = pixel(tab, place)
+  color = tab.color_at(yard_canvas(), target.x, target.y)
+  is_straw = (color.g - 216).abs() < 12 and (color.b - 102).abs() < 12
+  is_red = (color.g - 106).abs() < 12 and (color.b - 85).abs() < 12
+  color.a > 240 and color.r > 240 and (is_straw or is_red)
+}
+
+fn shows_whole_track(tab: BrowserTab, shown: Scrap) -> Bool {
+  shown.track.all(place => has_track_at(tab, place))
+}
+
+test "on a phone at step 11, all 12 tracks show from end to end, and so does each eye" {
+  set_time_limit(240s)
+  (number, is_looking_back) = (each(21, 4), each(false, true))
+  var played = with_pins_in_the_way(trial_after("RRRRRR", number: number))
+  (round, yard) = (played.round, played.yard_in(played.round))
+  expect played.step_in(round) == 11 and yard.scraps.size == 12 and yard.weather.eyes.size > 0
+  if is_looking_back {
+    played.go_on()
+    play_on(edit played, "MMMMM")
+  }
+
+  tab = on_a_phone(played)
+  if is_looking_back { tab.click("Yard {round + 1}, step 11, misread") }
+  tab.click("Show what the scraps told you")
+  wait(2s)
+  for it in yard.scraps { expect shows_whole_track(tab, it) }
+  for eye in yard.weather.eyes { expect paint_at(tab, eye.place) == paint_for(eye.spin) }
+
+  // With the switch off again, the pins are back on top.
+  tab.click("Show what the scraps told you")
+  wait(200ms)
+  for eye in yard.weather.eyes {
+    expect paint_at(tab, eye.place + Vector { x: -17.0 }) == paint_for(eye.spin.reversed())
+  }
+}
+
+test "on a phone, each eye shows its spin between hundreds of tracks, and hides none of them" {
+  set_time_limit(240s)
+  played = with_pins_in_the_way(game_at(wind_number, each(0, 1)))
+  yard = played.yard_in(played.round)
+  tab = on_a_phone(played)
+  tab.click("Show what the scraps told you")
+  wait(2s)
+  for eye in yard.weather.eyes {
+    near = yard.scraps.filter(it => it.place_at(0.5).distance_to(eye.place) < 60.0)
+    expect not near.is_empty() and near.all(it => shows_whole_track(tab, it))
+
+    // These places spiral out over the marker.
+    paints = List.filled_by(40, i => paint_at(tab, eye.place + Vector.polar(2.4 * F64(i), F64(i))))
+    expect paints.count(it => it == paint_for(eye.spin)) >= 12
   }
 }
