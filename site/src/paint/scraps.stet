@@ -2,6 +2,7 @@
 import browser
 import math { pi, tau }
 import ../rules/scrap { Scrap }
+import ../rules/survey { Eye }
 import ../rules/vector { Vector }
 import ./brush { Brush, xy }
 
@@ -21,9 +22,15 @@ pub fn paint(brush: Brush, scraps: [Scrap], seconds: F64) {
 }
 
 // Every scrap's whole track at once, which is all the evidence that the player had.
-pub fn paint_tracks(brush: Brush, scraps: [Scrap]) {
-  // A dark edge sets a track off from what it crosses. Edges go first, so that none covers a track.
-  for shown in scraps { brush.arrow(shown.track, 4.2 * brush.zoom, track_edge) }
+pub fn paint_tracks(brush: Brush, scraps: [Scrap], eyes: [Eye]) {
+  // A dark edge sets a track off from an eye's bright marker, and the hat's red from a coral pin.
+  // Edges go first, so that none covers a track.
+  for shown in scraps {
+    middle = shown.place_at(0.5)
+    is_by_an_eye = eyes.any(eye => eye.place.distance_to(middle) < 45.0 * brush.zoom)
+    if is_by_an_eye or shown.kind == :hat { brush.arrow(shown.track, 4.2 * brush.zoom, track_edge) }
+  }
+
   for shown in scraps {
     brush.arrow(
       shown.track,

@@ -87,7 +87,7 @@ fn paint_evidence(brush: Brush, marked: Card, age: F64) {
   brush.faded(answer_opacity(age), () => answers.paint_all_but_eyes(brush, shown, marked.marks))
   brush.dim(0.5)
   brush.faded(answer_opacity(age), () => answers.paint_small_eyes(brush, shown.eyes, age))
-  scraps.paint_tracks(brush, play.yard.scraps)
+  scraps.paint_tracks(brush, play.yard.scraps, shown.eyes)
 }
 
 fn answer_opacity(age: F64) -> F64 { 2.0 * (age - 1.1) }
