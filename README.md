@@ -29,8 +29,9 @@ It's written in Stet, whose pages are experimental. It has been tried only in Ch
 - Undo takes back your last change to the pins, and so on to the start of the yard.
 - With a keyboard, the arrows aim, P pins or reverses, X takes out, S switches the spin, L looks
   again and R reveals. U undoes, as does Ctrl+Z, or Command+Z on a Mac.
-- After a reveal, "Show what the scraps told you" draws every scrap's track. No marker, label or pin
-  hides one, and each eye's place and spin still show.
+- After a reveal, "Show what the scraps told you" draws every scrap's track over all else, so no
+  marker, label or pin hides one. Each eye then has a small, solid marker that shows its place and spin,
+  and the pins, labels and decoys are dimmed behind it.
 
 ## Undo
 
@@ -121,6 +122,10 @@ It's written in Stet, whose pages are experimental. It has been tried only in Ch
   Each does just that to that pin, except that a pin is kept 0.6 m inside the fence. After the reveal,
   the pins stay as they are until the next yard, or for good after the last. Turning taps, loops and
   keys into those changes is only tested, except that a gesture never names a pin that isn't there.
+- Undo leaves the pins exactly as they were before the last change that wasn't refused. However many
+  changes are made and then undone, the game is just as it was, and so is the yard's marking. Undo
+  gives no look back, and is refused only after the reveal or with nothing to take back. That the page
+  counts a whole drag as one change, and starts each yard with nothing to undo, is only tested.
 
 **Checked as each yard is dealt,** in a game and at every step of a trial, with a proof that no yard
 that breaks these gets through:
@@ -163,7 +168,9 @@ These catch a damaged save, but don't stop someone from writing one that could h
   trials in Chromium, and read back the scores, the path and the record. They read the canvas's pixels
   for scraps in all eight yards and at step 11, and for pins, ribbons and markers. They also see that a
   look begins with the whole yard in sight in windows of 24 shapes, and that a double click on a game's
-  button costs no more than one click.
+  button, other than Undo, costs no more than one click.
+- That nothing hides a track, and that the eyes show between the tracks. Tests read the pixels on a
+  phone, at step 11 and at 240 and 400 scraps, with pins standing on eyes and on tracks.
 
 Nobody has listened to the sound, and the difficulty hasn't been tried on players. The game depends on
 sight, so there's no way to play it with a screen reader alone.
@@ -172,9 +179,11 @@ sight, so there's no way to play it with a screen reader alone.
 
 In site/src, rules/ has the wind, the dealing and the scoring, with no vars or views. paint/ draws on
 the canvas, state/ has the vars, and views/ has the markup. A trial is a `Game` that has steps, so the
-two share their pins, looks, marking and saving.
+two share their pins, looks, marking and saving. What can be undone is kept beside the `Game`, in a
+`Takebacks`, and is never saved.
 
 It uses Stet's look, icons, dialog, toasts, tooltips and shortcuts. It leaves extra/gestures, which is
 for panning and zooming, and holds back the start of a stroke that a loop needs. It leaves
 extra/data_table too, since a yard's results and a trial's counts and record are short lists, and have
-no columns to sort.
+no columns to sort. And it leaves extra/undo, which keeps steps for redo and forgets those past a
+limit. Undo here has neither, so it's a plain list.
