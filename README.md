@@ -92,40 +92,49 @@ It's written in Stet, whose pages are experimental. It has been tried only in Ch
 
 ## The rules that it keeps
 
+The proofs cover the rules, and not the page. So for every rule below, it's only tested that the page
+turns your taps, loops and keys into the right changes, draws the yard that's marked, and saves the
+result. REVIEWS.md lists cases where the page gets this wrong.
+
 **Proved,** for every input:
 
-- Each pin claims at most one whirl, within its reach, and no whirl is claimed twice. No other such
-  pairing has a better total, and that total is the yard's score, but for the 100 for a calm yard.
-- A pin earns what the scale above says, for its distance to the nearest decimeter. By that distance
-  a closer pin never earns less, and the right spin within reach always beats the wrong one. A pin on
-  a decoy claims nothing. The formula for the distance between two places is only tested.
-- A yard is called read only if every whirl has a pin within reach that has its spin, and there's no
-  other pin. That every such answer is called read is only tested.
-- A game's points are the sum of its yards'. Its result is the fewest scraps of any yard that was
-  read and had a whirl, and there's none if there was no such yard. The best ever becomes the lesser
-  of itself and that result. That the page saves it is only tested.
-- Each yard of a game has fewer scraps than the one before. Each step of a trial has fewer than the
-  last, or as many that show for less time.
-- A game marks each of its eight yards once, in order, against that yard's own eyes, and never changes
-  a marking. So does a trial, up to its twelfth yard with whirls, where it ends. A yard starts with no
-  pins and three looks, and allows no more than five pins.
-- A trial starts at step 5, and each later step is what the marking before it gives. Each yard's scraps
-  have its step's share of their usual time, and at most two yards are calm. That the draws are even,
-  and the winds fresh, is only tested.
-- A trial's limit is the hardest step that qualifies, and there's none only if no step does. So it
-  always takes two different yards with whirls that were read at that step.
-- The record of trials takes one only once its last yard is marked, and not if it's already among the
-  last ten. It drops only the oldest, and its best becomes the harder of itself and the new limit. A
-  game doesn't change it, and a trial doesn't change the game's best. That the page saves it at the
-  last reveal, from any tab, is only tested.
+*Scoring*
+
+- Each pin claims at most one whirl, within 2 m, and no whirl is claimed twice. No other such pairing
+  has a better total. That total is the yard's score, except that a calm yard with no pins earns 100.
+- A pin earns what the scale above says, for its distance to the nearest decimeter. A closer pin with
+  the same spin never earns less, and within 2 m the right spin always beats the wrong one. A pin right
+  on a decoy claims nothing. The formula for distance is only tested.
+- A yard is called read only if every whirl has a pin within 2 m that has its spin, and there's no other
+  pin. That every such answer is called read is only tested.
+
+*Pins and Undo*
+
+- A yard starts with no pins and three looks. It allows five pins at most, and never gives a look back.
 - Until the reveal, you can add a pin if there's room, and move, reverse or remove any that's there.
   Each does just that to that pin, except that a pin is kept 0.6 m inside the fence. After the reveal,
-  the pins stay as they are until the next yard, or for good after the last. Turning taps, loops and
-  keys into those changes is only tested, except that a gesture never names a pin that isn't there.
+  that yard's pins never change.
 - Undo leaves the pins exactly as they were before the last change that wasn't refused. However many
-  changes are made and then undone, the game is just as it was, and so is the yard's marking. Undo
-  gives no look back, and is refused only after the reveal or with nothing to take back. That the page
-  counts a whole drag as one change, and starts each yard with nothing to undo, is only tested.
+  changes you make and then undo, the yard is marked as if you had never made them.
+- Undo is refused only after the reveal, or with nothing to take back. It's only tested that a whole drag
+  is one change, that each yard starts with nothing to undo, and that the aim and next spin are left alone.
+
+*Games and trials*
+
+- Each yard is marked once, in order, against its own eyes, and its marking never changes. A game ends
+  with its eighth yard, and a trial with its twelfth that has whirls. The points are the sum of the yards'.
+- Each yard of a game has fewer scraps than the one before. Each step of a trial has fewer than the
+  step below, or as many that show for less time.
+- A game's result is the fewest scraps in any yard with whirls that you read, and there's none if you
+  read no such yard. Your best ever becomes the lesser of itself and that result.
+- A trial starts at step 5, and moves between steps as "The trial" says. Each yard has the scraps of its
+  step, and at most two are calm. It's only tested that the winds are fresh, and that one, two and three
+  whirls come about as often.
+- A trial's limit is the hardest step where you read at least two yards with whirls, and no fewer than
+  you misread. There's no limit only if there's no such step.
+- A trial is recorded only once its last yard is marked, and not if it's already among the last ten. Only
+  the oldest is dropped to make room. Your best limit becomes the harder of itself and the recorded one.
+- Games and trials never change each other's bests, and a game never changes the record of trials.
 
 **Checked as each yard is dealt,** in a game and at every step of a trial, with a proof that no yard
 that breaks these gets through:
@@ -136,10 +145,10 @@ that breaks these gets through:
 - Every answer is a place where the combined wind stands still, at least 2.8 m inside the fence. At
   16 points that are 1.3 m from it, the wind goes round it the way that it's said to spin.
 - A yard has at most three whirls, and a game's first, second and last have at least one.
-- No two eyes are within 3.8 m of each other, and no decoy is within 2.6 m of an eye.
+- No two eyes are within 3.8 m of each other, and no decoy that the reveal marks is within 2.6 m of an
+  eye. A parting within 0.8 m of the fence isn't marked.
 - Every yard has one hat, a bend and a parting. Each parting is a still place inside the fence, and no
-  bend is said to curve against the combined wind. That scraps circle neither is only tested, and
-  nothing checks how hard a bend curves.
+  bend is said to curve against the combined wind. Nothing checks how hard a bend curves.
 
 That dealing always comes to an end is only tested.
 
@@ -148,8 +157,9 @@ That dealing always comes to an end is only tested.
 - Every marking in a saved game or trial is what its pins earn in its yard, and a trial's steps are
   what its markings give, with a proof that no other gets through. That one which was really played is
   always accepted is only tested.
-- The game's best ever is a count that some yard has.
-- The record has at most ten trials, none of which beats its best. With fewer, one of them set it.
+- The game's best ever is the number of scraps in some yard.
+- The record has at most ten trials, and none beats your best limit. If it has fewer than ten, the best
+  is the limit of one of them.
 
 These catch a damaged save, but don't stop someone from writing one that could have been played.
 
@@ -160,15 +170,16 @@ These catch a damaged save, but don't stop someone from writing one that could h
   would deal other yards, so don't just record them again.
 - The answers are *all* the eyes of the combined wind. They're found by a numerical search, and a
   wind with a doubtful one is thrown away. Tests compare the search with a sweep of the whole yard on
-  600 winds, and drop scraps to see that they circle each eye, the right way, and circle no decoy.
+  600 winds.
+- Scraps circle each eye the right way, and don't circle a decoy within 2 m of it. A whirl's wider loops
+  can go round a bend.
 - The formula for the wind, and that scraps and ribbons move with it.
 - That the counts of what fooled you agree with the reveals, and that the page is the same for a calm
   yard as for any other until its reveal.
-- What the page shows, including that it draws the yard that's marked. Tests play whole games and
-  trials in Chromium, and read back the scores, the path and the record. They read the canvas's pixels
-  for scraps in all eight yards and at step 11, and for pins, ribbons and markers. They also see that a
-  look begins with the whole yard in sight in windows of 24 shapes, and that a double click on a game's
-  button, other than Undo, costs no more than one click.
+- What the page shows. Tests play whole games and trials in Chromium, and read back the scores, the path
+  and the record. They read the canvas's pixels for scraps in all eight yards and at step 11, and for
+  pins, ribbons and markers. They also see that a look begins with the whole yard in sight in windows of
+  24 shapes, and that a double click on a game's button, other than Undo, costs no more than one click.
 - That nothing hides a track, and that the eyes show between the tracks. Tests read the pixels on a
   phone, at step 11 and at 240 and 400 scraps, with pins standing on eyes and on tracks.
 
