@@ -59,3 +59,60 @@ yard's left and top.
   "curves hard, and then blows on". The answers are still right.
 - **A parting within 0.8 m of the fence isn't counted as one,** so the reveal doesn't mark it. There's
   about one for every seven yards, such as at (0.7, 3.8) in yard 2 of `?wind=4`.
+
+## 2027-01-09, a second review, of 1d38225
+
+The code hasn't changed since the review above, so its bugs still stand, and I looked elsewhere. I played
+the released site in headless Chromium, by mouse, keys and simulated touch. I tried the toasts, rough
+loops and short drags, held keys, the focus, the sound's level, blocked storage, records in two tabs, odd
+links, a turned phone, a slow processor, high contrast and a graphics reset. I also swept the ribbons of
+12,000 yards: every eye had a closed ribbon of its spin, and no ribbon closed round nothing. I found no
+wrong score or lost record, and three bugs in the page.
+
+### Bugs, worst first
+
+**1. On a short phone, a toast hides the main button, and a tap meant to close the toast ends the yard.**
+
+- Input: on a touch screen of 390 × 664, start `?wind=5`. After the first look, draw half a loop round
+  (4.7, 14.5). A toast says "To place a pin, tap the yard or draw a whole loop." Tap its × just after it
+  goes by itself, at five seconds. Or tap the × twice, 0.7 s apart.
+- Right: the toast goes, and the yard can still be pinned. Closing a piece of advice shouldn't give an
+  answer that can't be undone.
+- Seen: the toast covers the main button's words, and its × is right over that button. The tap answers
+  "Nothing spins here", and the yard earns 0 for good. In a trial, it cost a step. The toast for a sixth
+  pin does the same, and my five pins were marked at −150.
+- The late tap does this at 360 × 640, 375 × 667, 390 × 750 and 412 × 785 too, but not at 390 × 844. Two
+  taps 0.4 s apart are safe.
+
+**2. On a phone, "Next yard" jumps over "Show what the scraps told you", so a tap on it skips the reveal.**
+
+- Input: on a touch screen of 390 × 750 or 412 × 785, go to the second yard of `?wind=5`. Pin (5.3, 8.1)
+  and (11.8, 15.0), and tap "Reveal the wind". The switch shows at the foot of the screen. Tap there
+  0.8 s later.
+- Right: the tracks are drawn, for the player to study.
+- Seen: 0.7 s into the reveal, "Next yard" covers the switch. The tap leaves the yard before its eyes have
+  been drawn, and spends the next yard's first look. The reveal can't be seen again until the game's end.
+  It's like bug 2 above, but on another screen, and at heights that the review above doesn't list.
+
+**3. After the browser resets its graphics, the yard's ground and fence are gone until a reload.**
+
+- Input: start `?wind=5` in a Chromium whose canvases are accelerated, and restart its graphics process,
+  as a driver's reset does. I used SwiftShader and the DevTools command `Browser.crashGpuProcess`.
+- Right: the yard is drawn again once the browser restores the canvases, as the pins are.
+- Seen: the yard is a plain, dark blue square, with no fence, and no cracks or pebbles by which to remember
+  where a scrap went. It stays so in the next yard and in a new game. At a game's end, all eight pictures
+  go blank. Play and scores still work.
+
+### For the owner to decide
+
+- **A short drag reverses a pin, and doesn't move it.** On a phone that's any drag up to 0.4 m (7 pixels),
+  and with a mouse 0.2 m. Nudging a clockwise pin from (4.7, 13.7) by 0.35 m toward the first eye of
+  `?wind=5` leaves it where it was, and counterclockwise. Should a mouse, at least, allow a finer move?
+- **A loop's tail pulls its pin off center.** A loop 3 m wide round (10, 10), which runs on for 3.5 m
+  before the finger lifts, pins (10, 9). That would cost 20 points. Should only the closed part count?
+- **A damaged link deals other yards without saying so.** `?wind=5.`, with a sentence's period, starts a
+  random course. The only sign is that the first screen lacks its sentence about the link.
+- **The letter keys do nothing in a Russian layout.** I tried P and U. Ctrl+Z works, but no other key
+  places a pin. Should the keys go by their places there?
+- **In a light high-contrast theme, the tracks are yellow on near white,** and are hard to see, as are the
+  ribbons and the trial's path. Should the reveal keep its night?
