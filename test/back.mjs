@@ -3,7 +3,7 @@
 // A page test can't, since its tab loads the page afresh.
 import assert from "node:assert/strict";
 import { eventually, runTests } from "./support/chromium.mjs";
-import { finishedGame } from "./support/games.mjs";
+import { finishedGame, finishedTrial, game } from "./support/games.mjs";
 
 // Takes some steps on another page, and comes Back to this very one.
 async function awayAndBack(tab, steps) {
@@ -47,6 +47,39 @@ async function expectReveal(tab, words) {
   await eventually(async () => assert.deepEqual(await tab.shown(), revealed));
 }
 
+// What the kept page had saved, and what was then pressed on it. A look stays under way.
+const pagesLeft = {
+  "a look": [game(5, "guessing", [1]), "Look again"],
+  "a game's end": [finishedGame, "30 scraps, misread"],
+  "a trial's end": [finishedTrial, "Yard 13, step 1, misread"],
+};
+
+const gamesFound = {
+  "a game's yard": game(6, "guessing", [1, 2]),
+  "a trial's yard": game(21, "guessing", [2], [5, 4]),
+  "a later reveal": game(5, "revealed", [1, 2, 0, 2]),
+  "another game's end": game(6, "finished", [1, 2, 3, 1, 2, 0, 1, 1]),
+};
+
+// Whatever was left on it, the page is the same as a new one with this game, and so is its look.
+async function expectAsNew(tab, found) {
+  const look = async () => {
+    if (found.stage !== "guessing") return;
+    await tab.click("Look again");
+    return midLook(tab);
+  };
+
+  await tab.resume(found, "/");
+  const [fresh, freshLook] = [await tab.settled(), await look()];
+  for (const [left, [saved, label]] of Object.entries(pagesLeft)) {
+    await tab.resume(saved, "/");
+    await tab.click(label);
+    await awayAndBack(tab, () => tab.save(found));
+    await eventually(async () => assert.deepEqual(await tab.shown(), fresh, `Back to ${left}`));
+    assert.deepEqual(await look(), freshLook, `the look after Back to ${left}`);
+  }
+}
+
 await runTests(["--disable-gpu"], {
   async "after Back, a game's look, marking and reveal are all of the yard that was left"(tab) {
     await expectSameLookAfterBack(tab, "Start watching", "Back to your game");
@@ -61,4 +94,8 @@ await runTests(["--disable-gpu"], {
     await tab.click("Nothing spins here");
     await expectReveal(tab, /Yard 1 · Step 5 of 11 · 50 scraps .* This yard/i);
   },
+
+  ...Object.fromEntries(Object.entries(gamesFound).map(([name, found]) => {
+    return [`any page that's kept shows ${name} as a new page does`, (tab) => expectAsNew(tab, found)];
+  })),
 });

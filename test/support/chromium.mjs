@@ -136,6 +136,17 @@ class Tab {
       };
     });
   }
+
+  // The same, once every picture at an end has been painted and the main button is ready.
+  async settled() {
+    await eventually(() => this.run(() => {
+      const isPainted = (canvas) => canvas.width === canvas.height;
+      if (![...document.querySelectorAll("canvas")].every(isPainted)) throw Error("a canvas is blank");
+      if (!document.querySelector(".primary:enabled")) throw Error("there's no way on");
+    }));
+
+    return this.shown();
+  }
 }
 
 // Runs each of `tests`, which are functions of a Tab under their titles, in a tab of its own.

@@ -8,3 +8,7 @@ export function game(number, stage, whirls, steps) {
 }
 
 export const finishedGame = game(5, "finished", [1, 2, 0, 2, 2, 3, 1, 1]);
+
+export const finishedTrial = game(
+  21, "finished", [2, 2, 3, 3, 2, 3, 2, 1, 2, 0, 2, 3, 2], [5, 4, 3, 2, 1, 1, 1, 1, 1, 1, 1, 1, 1],
+);

@@ -63,6 +63,9 @@ live step = @game?.step_in(@round)
 pub live yard = deal(@number, @round, @step)
 pub live ribbons = ribbon.weave(@yard.weather)
 
+// Until the end, the yard that's drawn is the one that the panel names and that pins are marked in.
+tested claim if @game is some(playing) and playing.stage != :finished { @round == playing.round }
+
 // The marking of the yard that shows, once it has been revealed.
 pub live card: Card? = @game?.cards.get(@round)
 
