@@ -22,7 +22,7 @@ live saved = storage.slot<Game?>(
   from_text: save.read,
   area: :session,
   // Back can return to a page whose game has since been played on, or replaced, by another page.
-  on.outside_change: forget_takebacks(),
+  on.outside_change: forget_unsaved(),
 )
 
 // The fewest scraps from which anyone at this browser has read a yard.
@@ -112,6 +112,11 @@ fn begin(take chosen: Game) {
 
 fn switch_to(next: Game?) {
   @saved.set(next)
+  forget_unsaved()
+}
+
+// All that the page keeps beside the saved game is about that game, and means nothing in another.
+fn forget_unsaved() {
   forget_takebacks()
   @recalled = none
   @look = none
