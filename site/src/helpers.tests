@@ -95,6 +95,8 @@ pub fn saved_game(tab: BrowserTab) -> Game {
 
 pub fn at(x: F64, y: F64) -> Vector { Vector { x, y } }
 
+pub fn meters(x: F64, y: F64) -> Vector { at(x, y) * 50.0 }
+
 pub fn pixel(tab: BrowserTab, place: Vector) -> Vector {
   place * (tab.bounding_box(yard_canvas()).width / 1000.0)
 }

@@ -2,15 +2,13 @@
 import json
 import test_tabs { BrowserTab, css, open_blank_tab, wait }
 import ./helpers {
-  after_a_look, answer, at, game_at, head_at, point, press_main_button, resume, rows, saved_game,
+  after_a_look, answer, at, game_at, head_at, meters, point, press_main_button, resume, rows, saved_game,
   start_game, stroke, tap, trial_after, wind_number, yard_canvas,
 }
 import ./rules/pin { Pin }
 import ./rules/vector { Vector }
 
 with test_tabs
-
-fn meters(x: F64, y: F64) -> Vector { at(x, y) * 50.0 }
 
 fn pins(tab: BrowserTab) -> List<Pin> { saved_game(tab).pins }
 
