@@ -1,8 +1,10 @@
 // These tap places on a phone's screen, as a finger does, whatever has come to be there.
 import json
 import test_tabs { BoundingBox, BrowserTab, css, open_blank_tab, wait }
-import ./helpers { at, game_at, meters, pixel, rows, saved_game, wind_number, yard_canvas }
-import ./rules/game { Game }
+import ./helpers {
+  at, game_at, game_in, meters, pixel, rows, saved_game, trial_after, wind_number, yard_canvas,
+}
+import ./rules/game { Game, Stage }
 import ./rules/pin { Pin }
 import ./rules/vector { Vector }
 
@@ -37,8 +39,9 @@ fn spot_of(tab: BrowserTab, target: Str) -> Vector { middle_of(tab.bounding_box(
 
 // A spot is in pixels from the screen's top left corner.
 fn tap_spot(tab: BrowserTab, spot: Vector) {
-  whole = tab.bounding_box(css("html"))
-  tab.finger_down(css("html"), spot.x - whole.x, spot.y - whole.y)
+  front = css(if tab.is_visible(css("dialog")) { "dialog" } else { "html" })
+  box = tab.bounding_box(front)
+  tab.finger_down(front, spot.x - box.x, spot.y - box.y)
   tab.finger_up()
 }
 
@@ -90,4 +93,92 @@ test "a tap for the tracks just after a reveal begins draws them, and stays at t
   tap_spot(tab, middle_of(switch))
   expect saved_game(tab).stage == :revealed and tab.is_checked(tracks_switch)
   expect rows(tab).last() == "This yard 200 of 200"
+}
+
+// The trial's step has the longest name of any.
+test "on any upright phone, the yard and all its buttons are in sight together" {
+  set_time_limit(120s)
+  tab = open_phone((360, 640), each(game_in(:guessing), trial_after("RRRR")))
+  buttons: List<Text> = ["Undo", "Look again", "clockwise", "counterclockwise", main_button()]
+  for width in [360, 375, 390, 412, 440, 600] {
+    for height in [640, 664, 715, 785, 932] {
+      tab.resize(width, height)
+      expect_in_sight_together(tab, (width, height), buttons + [yard_canvas()])
+      expect tab.bounding_box(yard_canvas()).width >= 300.0
+    }
+  }
+}
+
+fn controls(tab: BrowserTab) -> List<BoundingBox> {
+  tab.bounding_boxes(css("main button, main label"))
+}
+
+// Nothing covers a control, and none has moved once the time is up.
+fn expect_still_for(tab: BrowserTab, time: Duration) {
+  before = controls(tab)
+  wait(time)
+  expect controls(tab) == before and are_apart(before)
+}
+
+test "on a screen of any shape, no control moves or is covered as a reveal or a look goes on" {
+  set_time_limit(240s)
+  screen = each((320, 568), (360, 640), (390, 750), (600, 800), (844, 390), (1280, 500))
+  tab = open_phone(screen, game_at(wind_number, 5))
+  tab.tap(main_button())
+  expect_still_for(tab, 2s)
+  tab.tap("Next yard: 20 scraps")
+  expect_still_for(tab, 8s)
+  expect tab.is_enabled("Nothing spins here")
+}
+
+// What's over the yard's panel, or in its place.
+type Cover = nothing | help | link
+
+fn scroll_to_end(tab: BrowserTab) {
+  tab.scroll_by(css(".panel"), 0.0, 2000.0)
+  wait(200ms)
+}
+
+fn open_scene(tab: BrowserTab, played: Game, cover: Cover) {
+  tab.store(:session, "game", json.encode(played))
+  tab.visit(if cover == :link { "/?wind=6" } else { "/" })
+  wait(1s)
+  if cover == :help { tab.tap("How to play") } else { scroll_to_end(tab) }
+  wait(1s)
+}
+
+test "after a tap on any control, the main button can't be pressed where another just was" {
+  set_time_limit(480s)
+  (screen, stage) = (each((320, 568), (390, 664)), each(Stage.guessing, :revealed))
+  cover = each(Cover.all)
+  var played = game_at(wind_number, 6)
+  if stage == :revealed { played.reveal() }
+  tab = open_phone(screen, none)
+  tab.set_frame_rate(2)
+  open_scene(tab, played, cover)
+  others = match cover {
+    :nothing => ".panel button:not(.primary), .panel label"
+    :help => "dialog button"
+    :link => ".panel button"
+  }
+
+  boxes = tab.bounding_boxes(css(others)).filter(box => is_in_sight(box, screen))
+  expect not boxes.is_empty()
+  for index, box in boxes {
+    if index > 0 { open_scene(tab, played, cover) }
+    tap_spot(tab, middle_of(box))
+    wait(700ms)
+    if tab.is_visible("Start watching") or tab.is_disabled(main_button()) { continue }
+    main = tab.bounding_box(main_button())
+    expect not boxes.any(it => it.overlaps(main))
+  }
+}
+
+test "a second tap on Reveal doesn't leave the reveal" {
+  tab = open_phone((390, 664), game_in(:guessing))
+  spot = spot_of(tab, "Reveal the wind")
+  tap_spot(tab, spot)
+  wait(800ms)
+  tap_spot(tab, spot)
+  expect saved_game(tab).stage == :revealed
 }

@@ -2,8 +2,8 @@
 import json
 import test_tabs { BrowserTab, css, open_blank_tab, wait }
 import ./helpers {
-  after_a_look, answer, at, game_at, head_at, meters, point, press_main_button, resume, rows, saved_game,
-  start_game, stroke, tap, trial_after, wind_number, yard_canvas,
+  after_a_look, answer, at, game_at, head_at, meters, point, press_main_button, resume, rows,
+  saved_game, start_game, stroke, tap, trial_after, wind_number, yard_canvas,
 }
 import ./rules/pin { Pin }
 import ./rules/vector { Vector }
