@@ -11,11 +11,10 @@
   --night: #0f1830;
   --clockwise: #ff8f6b;
   --counterclockwise: #5fdcd4;
+  --backdrop: radial-gradient(120% 90% at 30% 20%, #2b2019, #16110e) fixed;
 }
 
-body {
-  background: radial-gradient(120% 90% at 30% 20%, #2b2019, #16110e) fixed;
-}
+body { background: var(--backdrop) }
 
 /* The yard is as large as the window allows, with the header and the panel beside it. */
 main {
@@ -76,6 +75,18 @@ h1 { flex: 1; margin: 0; font: italic 600 1.9rem / 1.1 var(--font-heading) }
 .choices button { flex: 1 }
 .hint { color: var(--muted-foreground) }
 
+/* The switch and the button stay in sight as one piece, so neither can cover the other, and the
+   page needn't scroll when the button takes the focus. */
+.onward {
+  position: sticky;
+  bottom: 0;
+  display: grid;
+  gap: 1rem;
+  margin-block: -0.5rem;
+  padding-block: 0.5rem;
+  background: var(--backdrop);
+}
+
 /* Undo has no row of its own, which would push the main button down a phone's screen. */
 .tools { container-type: inline-size; display: flex; gap: 0.5rem }
 .looks { flex: 1; min-width: 0; display: flex; align-items: center; gap: 0.5rem }
@@ -126,16 +137,18 @@ h1 { flex: 1; margin: 0; font: italic 600 1.9rem / 1.1 var(--font-heading) }
 @media (max-width: 56rem) and (orientation: portrait), (max-width: 40rem) {
   main {
     grid-template: "header" "stage" "panel" / minmax(0, 40rem);
-    gap: 0.75rem;
-    padding: 0.75rem 0.75rem 2rem;
+    gap: 0.4rem;
+    padding: 0 0.75rem 2rem;
   }
+
+  main > header { gap: 0 }
 
   /* A short window limits the yard too, since all of it has to be in sight during a look. */
   .stage {
     position: relative;
     top: 0;
     justify-self: center;
-    width: min(100%, 100svh - 1.5rem);
+    width: min(100%, 100svh - var(--beside-yard, 1.5rem));
     box-shadow: none;
   }
 
@@ -143,11 +156,25 @@ h1 { flex: 1; margin: 0; font: italic 600 1.9rem / 1.1 var(--font-heading) }
   .panel { gap: 0.7rem }
   .panel h2 { font-size: 1.6rem }
 
-  .panel > .large:enabled, .choices {
+  /* While pinning, the words make room for the buttons. */
+  .panel:has(.brief) { gap: 0.4rem }
+  .brief { display: flex; flex-flow: wrap; align-items: baseline; gap: 0 0.6rem }
+  .panel .brief h2 { font-size: 1rem }
+  .brief + .hint { margin: 0; font-size: 0.875rem; line-height: 1.25 }
+  .segmented + .large { margin-top: 0.3rem }
+
+  .way-back, .choices {
     position: sticky;
     bottom: 0.75rem;
     box-shadow: 0 0.5rem 0.4rem 0.7rem #16110e;
   }
 
   .choices { background: #16110e }
+}
+
+/* An upright phone shows the header, the yard and all the buttons for pinning at once. A trial's
+   heading can take a second line. */
+@media (orientation: portrait) and (min-height: 40rem) {
+  main { --beside-yard: 19.25rem }
+  main:has(.tally) { --beside-yard: 20.5rem }
 }

@@ -1,4 +1,5 @@
 // The game or trial that's being played in this tab, and the look that's under way.
+import page
 import router
 import storage
 import ../rules/card { Card }
@@ -14,6 +15,9 @@ import ../rules/takebacks { Takebacks }
 import ./sound
 
 const settling_seconds = 0.7
+
+// A tap that comes within this time of a change to the screen was aimed at what was there before.
+pub const reaching_time = 900ms
 
 // It's kept for the tab, so a reload doesn't lose it, and two tabs don't share it.
 live saved = storage.slot<Game?>(
@@ -79,11 +83,37 @@ pub live can_reveal = @is_guessing and not (@is_looking and @game?.looks_left ==
 pub var shows_help = false
 
 pub fn open_help() { @shows_help = true }
-pub fn close_help() { @shows_help = false }
+
+pub fn close_help() {
+  @shows_help = false
+  hold_main_button()
+}
+
+// It's disabled for a moment whenever it may have come to be where another control just was.
+pub live is_main_button_held = hold_main_button.running
+
+action hold_main_button() {
+  restart if running
+
+  await sleep(reaching_time)
+}
+
+// Scrolls to an element unless all of it is in sight.
+fn bring_into_sight(id: Str) {
+  (_, height) = Window.size()
+  if page.rect("#{id}") is some(box) and (box.y < -1.0 or box.y + box.height > F64(height + 1)) {
+    hold_main_button()
+  }
+
+  Window.scroll_into_view(id)
+}
 
 pub fn start() { begin(Game(@invitation else random_number())) }
 
-pub fn leave_invitation() { router.replace("?") }
+pub fn leave_invitation() {
+  router.replace("?")
+  hold_main_button()
+}
 
 pub fn start_afresh() {
   leave_invitation()
@@ -140,7 +170,7 @@ pub fn take_look() {
     @look = -settling_seconds
 
     // On a phone, the player may have scrolled down to the button that began the look.
-    Window.scroll_into_view("yard")
+    bring_into_sight("yard")
   }
 }
 

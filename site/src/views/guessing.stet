@@ -10,7 +10,7 @@ import ../wording
 import ./spin_icon { SpinIcon }
 
 pub view Guessing(playing: Game) {
-  <hgroup>
+  <hgroup class="brief">
     <p>{wording.yard_title(playing)}</p>
     <h2>{wording.evidence_in(playing, playing.round)}</h2>
   </hgroup>
@@ -36,7 +36,11 @@ pub view Guessing(playing: Game) {
       </button>
     }
   </div>
-  <button class="primary large" disabled={not play.can_reveal} on.click={play.reveal_wind()}>
+  <button
+    class="primary large"
+    disabled={not play.can_reveal or play.is_main_button_held}
+    on.click={play.reveal_wind()}
+  >
     if not play.can_reveal {
       "Watch the scraps…"
     } else if playing.pins.is_empty() {

@@ -12,7 +12,7 @@ pub view Revealed(playing: Game, marked: Card) {
   var is_ready = false
 
   task get_ready {
-    await sleep(700ms)
+    await sleep(play.reaching_time)
     @is_ready = true
   }
 
@@ -21,14 +21,17 @@ pub view Revealed(playing: Game, marked: Card) {
     <h2>{wording.verdict(marked)}</h2>
   </hgroup>
   <Results marked={marked} shown={play.yard.weather}/>
-  <button
-    class="primary large"
-    disabled={not @is_ready}
-    autofocus={@is_ready}
-    on.click={play.go_on()}
-  >
-    {wording.way_on(playing, marked)}
-  </button>
+  <div class="onward">
+    <TracksSwitch/>
+    <button
+      class="primary large"
+      disabled={not @is_ready or play.is_main_button_held}
+      autofocus={@is_ready}
+      on.click={play.go_on()}
+    >
+      {wording.way_on(playing, marked)}
+    </button>
+  </div>
 }
 
 pub view Results(marked: Card, shown: Weather) {
@@ -57,6 +60,9 @@ pub view Results(marked: Card, shown: Weather) {
       <b>"{wording.number(marked.points)} of {marked.possible_points()}"</b>
     </li>
   </ul>
+}
+
+pub view TracksSwitch() {
   <label>
     <input
       type="checkbox"

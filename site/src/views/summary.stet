@@ -6,7 +6,7 @@ import ../rules/game { Game }
 import ../state/play
 import ../wording
 import ./gallery { Gallery }
-import ./revealed { Results }
+import ./revealed { Results, TracksSwitch }
 
 pub view Summary(finished: Game) {
   <hgroup tabindex="-1" autofocus>
@@ -32,7 +32,10 @@ pub view Summary(finished: Game) {
       <Icon name={icons.link}/>"Copy a challenge"
     </button>
   </div>
-  if play.card is some(marked) { <Results marked={marked} shown={play.yard.weather}/> }
+  if play.card is some(marked) {
+    <Results marked={marked} shown={play.yard.weather}/>
+    <TracksSwitch/>
+  }
 }
 
 fn copy_challenge(finished: Game) {

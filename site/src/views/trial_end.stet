@@ -5,7 +5,7 @@ import ../state/play
 import ../wording
 import ./gallery { Gallery }
 import ./path { TrialPath }
-import ./revealed { Results }
+import ./revealed { Results, TracksSwitch }
 
 pub view TrialEnd(finished: Game) {
   <hgroup tabindex="-1" autofocus>
@@ -38,6 +38,7 @@ pub view TrialEnd(finished: Game) {
   if play.card is some(marked) and finished.step_in(play.round) is some(step) {
     <p class="hint">"Yard {play.round + 1} was at {wording.step_name(step)}."</p>
     <Results marked={marked} shown={play.yard.weather}/>
+    <TracksSwitch/>
   }
 }
 

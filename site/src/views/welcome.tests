@@ -19,7 +19,7 @@ test "at any address, only a button that says Abandon gives up a game that's und
   tab = resume(played)
   tab.visit(address)
   wait(1s)
-  labels = tab.texts(css(".panel > button"))
+  labels = tab.texts(css(".panel > button, .onward button"))
   expect not labels.is_empty()
   for label in labels.filter(it => not it.starts_with("Abandon")) {
     tab.click(label)
