@@ -1,6 +1,6 @@
 // These tap places on a phone's screen, as a finger does, whatever has come to be there.
 import json
-import test_tabs { BoundingBox, BrowserTab, css, open_blank_tab, wait }
+import test_tabs { BoundingBox, BrowserTab, becomes_true, css, open_blank_tab, wait }
 import ./helpers {
   at, game_at, game_in, meters, pixel, rows, saved_game, trial_after, wind_number, yard_canvas,
 }
@@ -48,6 +48,28 @@ fn tap_spot(tab: BrowserTab, spot: Vector) {
 fn tap_yard(tab: BrowserTab, place: Vector) {
   yard = tab.bounding_box(yard_canvas())
   tap_spot(tab, at(yard.x, yard.y) + pixel(tab, place))
+}
+
+fn draw_half_loop(tab: BrowserTab, center: Vector) {
+  places = [at(0.0, -75.0), at(75.0, 0.0), at(0.0, 75.0)].map(it => pixel(tab, center + it))
+  tab.finger_down(yard_canvas(), places[0].x, places[0].y)
+  for place in places[1..] { tab.finger_move(yard_canvas(), place.x, place.y) }
+  tab.finger_up()
+}
+
+const five_places: List<Vector> = [
+  meters(3.0, 3.0), meters(8.0, 3.0), meters(13.0, 3.0), meters(17.0, 6.0), meters(17.0, 12.0),
+]
+
+// The first yard once its first look is over, with this many pins.
+fn after_first_look(pins: Int) -> Game {
+  var played = Game(wind_number)
+  expect played.take_look()
+  for place in five_places[..pins] {
+    expect played.change_pins(:add(Pin { place, spin: :clockwise }))
+  }
+
+  played
 }
 
 fn is_in_sight(box: BoundingBox, screen: Screen) -> Bool {
@@ -181,4 +203,43 @@ test "a second tap on Reveal doesn't leave the reveal" {
   wait(800ms)
   tap_spot(tab, spot)
   expect saved_game(tab).stage == :revealed
+}
+
+table Advice | pins: Int | words: Str {
+  whole_loop | 0         | "To place a pin, tap the yard or draw a whole loop."
+  five_pins  | 5         | "You have only 5 pins. Move one, or take one out."
+}
+
+fn ask_for(tab: BrowserTab, advice: Advice) {
+  match advice {
+    :whole_loop => draw_half_loop(tab, meters(4.7, 14.5))
+    :five_pins => tap_yard(tab, meters(4.7, 14.5))
+  }
+
+  wait(300ms)
+}
+
+fn notice(words: Str) -> Text { css("main :not(:has(*))", text: words) }
+
+test "a late or second tap to close advice leaves the pins, looks and answer alone" {
+  set_time_limit(240s)
+  (screen, advice) = (each((390, 664), (412, 785)), each(Advice.all))
+  played = after_first_look(advice.pins)
+  tab = open_phone(screen, played)
+  for is_late in [true, false] {
+    ask_for(tab, advice)
+    spot = spot_of(tab, if tab.is_visible("Dismiss") { "Dismiss" } else { notice(advice.words) })
+    if is_late {
+      expect becomes_true(6s, () => not tab.is_visible(advice.words))
+    } else {
+      tap_spot(tab, spot)
+      wait(700ms)
+    }
+
+    tap_spot(tab, spot)
+    expect saved_game(tab) == played
+  }
+
+  ask_for(tab, advice)
+  expect_in_sight_together(tab, screen, [notice(advice.words), main_button()])
 }
