@@ -243,3 +243,30 @@ test "a late or second tap to close advice leaves the pins, looks and answer alo
   ask_for(tab, advice)
   expect_in_sight_together(tab, screen, [notice(advice.words), main_button()])
 }
+
+// The notice can be read, and neither hides a control nor moves one as it goes.
+fn expect_harmless(tab: BrowserTab, screen: Screen, words: Str) {
+  box = tab.bounding_box(notice(words))
+  beside = controls(tab) + [tab.bounding_box(yard_canvas())]
+  expect is_in_sight(box, screen) and not beside.any(it => it.overlaps(box))
+  expect_still_for(tab, 5s)
+  expect not tab.is_visible(words)
+}
+
+test "on a screen of any shape, each notice is in sight, and over nothing that can be pressed" {
+  set_time_limit(240s)
+  screen = each((320, 568), (360, 640), (412, 785), (640, 360), (844, 390), (1280, 800))
+  tab = open_phone(screen, none)
+  tab.set_frame_rate(2)
+  for advice in Advice.all {
+    open_scene(tab, after_first_look(advice.pins), :nothing)
+    tab.hover(yard_canvas())
+    ask_for(tab, advice)
+    expect_harmless(tab, screen, advice.words)
+  }
+
+  open_scene(tab, game_in(:finished), :nothing)
+  tab.tap("Copy a challenge")
+  wait(300ms)
+  expect_harmless(tab, screen, "Copied. The link deals the same eight yards.")
+}
