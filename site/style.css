@@ -74,6 +74,12 @@ h1 { flex: 1; margin: 0; font: italic 600 1.9rem / 1.1 var(--font-heading) }
 .choices { display: flex; gap: 0.5rem }
 .choices button { flex: 1 }
 .hint { color: var(--muted-foreground) }
+.notice { color: var(--straw); font-weight: 600 }
+
+/* These lie on one another, so whichever shows, the buttons below stay where they are. */
+.layers { display: grid; margin-bottom: 0.7rem }
+.layers p { grid-area: 1 / 1; margin: 0 }
+.unseen { visibility: hidden }
 
 /* The switch and the button stay in sight as one piece, so neither can cover the other, and the
    page needn't scroll when the button takes the focus. */

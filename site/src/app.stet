@@ -1,5 +1,4 @@
 import icons { Icon }
-import widgets/toasts
 import widgets/tooltips
 import ./rules/game { Game }
 import ./state/keys
@@ -34,10 +33,14 @@ view Page() {
     </header>
     <Stage/>
     <section class="panel">
-      if play.game is some(playing) { <Panel playing={playing}/> } else { <Welcome/> }
+      if play.game is some(playing) {
+        // Back can bring another game, which mustn't inherit this one's pictures or link.
+        <Panel key={playing.number} playing={playing}/>
+      } else {
+        <Welcome/>
+      }
     </section>
     if play.shows_help { <Help on.close={play.close_help()}/> }
-    <toasts.ToastList/>
     <tooltips.Tooltips/>
   </main>
 }

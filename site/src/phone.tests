@@ -228,7 +228,7 @@ test "a late or second tap to close advice leaves the pins, looks and answer alo
   tab = open_phone(screen, played)
   for is_late in [true, false] {
     ask_for(tab, advice)
-    spot = spot_of(tab, if tab.is_visible("Dismiss") { "Dismiss" } else { notice(advice.words) })
+    spot = spot_of(tab, notice(advice.words))
     if is_late {
       expect becomes_true(6s, () => not tab.is_visible(advice.words))
     } else {

@@ -1,5 +1,4 @@
 // Turns the pointer's presses into changes to the pins.
-import widgets/toasts
 import ../paint/brush
 import ../rules/game { PinChange, most_pins }
 import ../rules/gesture { Gesture }
@@ -19,6 +18,20 @@ var pressing_pointer = 0
 // How the last press that wasn't on the yard ended.
 var release_elsewhere: PointerEvent? = none
 
+// Why the last press placed no pin. It shows for a few seconds, in place of the hint.
+pub var advice: Text? = none
+
+action advise(words: Text) {
+  restart if running
+
+  @advice = words
+
+  // In a short window, scrolling to it would hide some of the look.
+  if not play.is_looking { play.bring_into_sight("hint") }
+  await sleep(5s)
+  @advice = none
+}
+
 pub fn choose_spin(chosen: Spin) { @spin = chosen }
 
 // Any other change ends a press, since it may have renumbered the pin that's held.
@@ -27,7 +40,7 @@ pub fn apply(change: PinChange) {
   if play.change_pins(change) {
     sound.knock()
   } else if change is :add(_) and play.is_guessing {
-    toasts.show("You have only {most_pins} pins. Move one, or take one out.")
+    advise("You have only {most_pins} pins. Move one, or take one out.")
   }
 }
 
@@ -72,7 +85,7 @@ pub fn end_press(event: PointerEvent) {
   if outcome is some(change) {
     apply(change)
   } else {
-    toasts.show("To place a pin, tap the yard or draw a whole loop.")
+    advise("To place a pin, tap the yard or draw a whole loop.")
   }
 }
 
@@ -81,10 +94,12 @@ pub fn cancel_press(event: PointerEvent) {
 }
 
 // A press that's still held when the answer is given, or the game abandoned, belongs to no yard.
+// Nor does advice about an earlier one.
 task drop_late_press {
   restart on play.is_guessing, play.number
 
   @press = none
+  @advice = none
 }
 
 // The pins as they're drawn, where one that's being dragged follows the pointer.

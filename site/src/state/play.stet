@@ -99,7 +99,7 @@ action hold_main_button() {
 }
 
 // Scrolls to an element unless all of it is in sight.
-fn bring_into_sight(id: Str) {
+pub fn bring_into_sight(id: Str) {
   (_, height) = Window.size()
   if page.rect("#{id}") is some(box) and (box.y < -1.0 or box.y + box.height > F64(height + 1)) {
     hold_main_button()

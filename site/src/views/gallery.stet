@@ -11,9 +11,7 @@ import ../state/play
 import ../wording
 
 pub view Gallery(finished: Game) {
-  // The pictures are painted as they appear, so another game needs new ones.
   <div
-    key={finished.number}
     class="gallery"
     class.long={finished.is_trial()}
     role="group"

@@ -14,13 +14,16 @@ pub view Guessing(playing: Game) {
     <p>{wording.yard_title(playing)}</p>
     <h2>{wording.evidence_in(playing, playing.round)}</h2>
   </hgroup>
-  <p class="hint">
-    if playing.pins.is_empty() {
-      "Tap the yard to pin an eye, or draw a loop round it the way that it spins."
-    } else {
-      "Tap a pin to reverse it. Drag it to move it, or over the fence to take it out."
-    }
-  </p>
+  <div id="hint" class="hint layers">
+    <p class.unseen={pinning.advice is not none}>
+      if playing.pins.is_empty() {
+        "Tap the yard to pin an eye, or draw a loop round it the way that it spins."
+      } else {
+        "Tap a pin to reverse it. Drag it to move it, or over the fence to take it out."
+      }
+    </p>
+    <p class="notice" role="status">{pinning.advice else ""}</p>
+  </div>
   <div class="tools">
     <button disabled={not play.can_undo} on.click={pinning.undo()}>
       <Icon name={icons.undo_2}/>

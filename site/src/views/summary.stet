@@ -1,7 +1,6 @@
 // The panel at the end, which says how little evidence the player needed.
 import browser
 import icons { Icon }
-import widgets/toasts
 import ../rules/game { Game }
 import ../state/play
 import ../wording
@@ -9,6 +8,25 @@ import ./gallery { Gallery }
 import ./revealed { Results, TracksSwitch }
 
 pub view Summary(finished: Game) {
+  var notice = ""
+
+  action copy_challenge() {
+    restart if running
+
+    link = "{window.location.origin}{window.location.pathname}?wind={finished.number}"
+    is_copied = await Clipboard.write("{wording.boast(finished)}\n{link}")
+    @notice = if is_copied {
+      "Copied. The link deals the same eight yards."
+    } else {
+      "This browser wouldn't copy it. The link is {link}"
+    }
+
+    Window.scroll_into_view("copied")
+    if not is_copied { return }
+    await sleep(5s)
+    @notice = ""
+  }
+
   <hgroup tabindex="-1" autofocus>
     <p>
       "{wording.number(finished.points())} of {wording.number(finished.possible_points())} points"
@@ -28,21 +46,13 @@ pub view Summary(finished: Game) {
     <button on.click={if event.click_count < 2 { play.start_trial() }}>
       "Find your limit"
     </button>
-    <button on.click={await copy_challenge(finished)}>
+    <button on.click={copy_challenge()}>
       <Icon name={icons.link}/>"Copy a challenge"
     </button>
   </div>
+  <p id="copied" class="notice" role="status">{@notice}</p>
   if play.card is some(marked) {
     <Results marked={marked} shown={play.yard.weather}/>
     <TracksSwitch/>
-  }
-}
-
-fn copy_challenge(finished: Game) {
-  link = "{window.location.origin}{window.location.pathname}?wind={finished.number}"
-  if await Clipboard.write("{wording.boast(finished)}\n{link}") {
-    toasts.show("Copied. The link deals the same eight yards.", kind: :success)
-  } else {
-    toasts.show("This browser wouldn't copy it. The link is {link}", kind: :error, duration: 0s)
   }
 }
