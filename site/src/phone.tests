@@ -270,3 +270,37 @@ test "on a screen of any shape, each notice is in sight, and over nothing that c
   wait(300ms)
   expect_harmless(tab, screen, "Copied. The link deals the same eight yards.")
 }
+
+fn with_five_pins_at_end(screen: Screen) -> BrowserTab {
+  tab = open_phone(screen, after_first_look(0))
+  for place in five_places { tap_yard(tab, place) }
+  expect rows(tab).size == 5
+  scroll_to_end(tab)
+  tab
+}
+
+test "five taps on Undo in one spot take out five pins" {
+  set_time_limit(120s)
+  tab = with_five_pins_at_end(each((390, 844), (390, 664)))
+  undo = spot_of(tab, "Undo")
+  for _ in 0..5 {
+    tap_spot(tab, undo)
+    wait(200ms)
+  }
+
+  expect saved_game(tab) == after_first_look(0)
+}
+
+test "two taps on Remove pin 1 in one spot take out the first two pins" {
+  set_time_limit(120s)
+  tab = with_five_pins_at_end(each((390, 844), (390, 664)))
+  placed = saved_game(tab).pins
+  remove = spot_of(tab, "Remove pin 1")
+  for _ in 0..2 {
+    tap_spot(tab, remove)
+    wait(700ms)
+  }
+
+  expect saved_game(tab).pins == placed[2..] and saved_game(tab).stage == :guessing
+  expect rows(tab) == ["1 clockwise", "2 clockwise", "3 clockwise"]
+}
