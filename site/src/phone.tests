@@ -304,3 +304,46 @@ test "two taps on Remove pin 1 in one spot take out the first two pins" {
   expect saved_game(tab).pins == placed[2..] and saved_game(tab).stage == :guessing
   expect rows(tab) == ["1 clockwise", "2 clockwise", "3 clockwise"]
 }
+
+type Removal = undo | first | last
+
+// The rows that come or go are last, and every control before them is where it was.
+fn expect_in_place(tab: BrowserTab, before: [BoundingBox]) {
+  wait(600ms)
+  after = controls(tab)
+  kept = min(before.size, after.size)
+  expect after[..kept] == before[..kept]
+}
+
+// The hint for a yard with no pins is a line shorter than the other at some of these widths.
+test "on a screen of any shape, however it's scrolled, no control moves as pins come and go" {
+  set_time_limit(480s)
+  screen = each((320, 568), (360, 640), (390, 844), (490, 800), (700, 360), (1280, 600))
+  tab = open_phone(screen, none)
+  tab.set_frame_rate(2)
+  for removal in Removal.all {
+    open_scene(tab, after_first_look(0), :nothing)
+    for _ in 0..5 {
+      before = controls(tab)
+      for key in ["right", "right", "p"] { tab.press(key) }
+      expect_in_place(tab, before)
+    }
+
+    // For the first pin's button, the page stops short of the list's end.
+    scroll_to_end(tab)
+    if removal == :first { tab.scroll_by(css(".panel"), 0.0, -100.0) }
+    for pins in reverse 1..=5 {
+      label = match removal {
+        :undo => "Undo"
+        :first => "Remove pin 1"
+        :last => "Remove pin {pins}"
+      }
+
+      tab.hover(label)
+      before = controls(tab)
+      tab.tap(label)
+      expect_in_place(tab, before)
+      expect rows(tab).size == pins - 1
+    }
+  }
+}
