@@ -122,6 +122,9 @@ h1 { flex: 1; margin: 0; font: italic 600 1.9rem / 1.1 var(--font-heading) }
   border-bottom: 1px solid rgb(255 240 215 / 0.1);
 }
 
+/* Every pin has its room from the start. A page that got shorter would slide under the finger. */
+.slots { display: grid; grid-template-rows: repeat(var(--slots), minmax(2.9rem, auto)) }
+
 .rows small { display: block; color: var(--muted-foreground); line-height: 1.3 }
 .rows b { font-variant-numeric: tabular-nums }
 .rows .spin { justify-content: center; width: 1.5rem }

@@ -1,6 +1,6 @@
 // The panel while the player watches and pins.
 import icons { Icon }
-import ../rules/game { Game }
+import ../rules/game { Game, most_pins }
 import ../rules/pin { Pin }
 import ../rules/scrap { look_seconds }
 import ../rules/wind { Spin }
@@ -15,12 +15,11 @@ pub view Guessing(playing: Game) {
     <h2>{wording.evidence_in(playing, playing.round)}</h2>
   </hgroup>
   <div id="hint" class="hint layers">
-    <p class.unseen={pinning.advice is not none}>
-      if playing.pins.is_empty() {
-        "Tap the yard to pin an eye, or draw a loop round it the way that it spins."
-      } else {
-        "Tap a pin to reverse it. Drag it to move it, or over the fence to take it out."
-      }
+    <p class.unseen={pinning.advice is not none or not playing.pins.is_empty()}>
+      "Tap the yard to pin an eye, or draw a loop round it the way that it spins."
+    </p>
+    <p class.unseen={pinning.advice is not none or playing.pins.is_empty()}>
+      "Tap a pin to reverse it. Drag it to move it, or over the fence to take it out."
     </p>
     <p class="notice" role="status">{pinning.advice else ""}</p>
   </div>
@@ -52,7 +51,7 @@ pub view Guessing(playing: Game) {
       "Reveal the wind"
     }
   </button>
-  <ul class="rows" aria-label="Your pins" tabindex="-1">
+  <ul class="rows slots" style.--slots={most_pins} aria-label="Your pins" tabindex="-1">
     // The next pin mustn't inherit a removed one's buttons, or a double click would take both out.
     for index, placed in playing.pins key (index, playing.pins.size) {
       <PinRow index={index} placed={placed}/>
