@@ -2,7 +2,7 @@
 // These crash the browser's graphics process, which wipes every canvas, as a driver's reset does.
 import assert from "node:assert/strict";
 import { eventually, runTests } from "./support/chromium.mjs";
-import { finishedGame, game } from "./support/games.mjs";
+import { finishedGame, finishedTrial, game } from "./support/games.mjs";
 
 async function expectSameAfterReset(tab) {
   const before = await tab.settled();
@@ -30,6 +30,15 @@ await runTests(accelerated, {
 
   async "after a reset at a game's end, all eight pictures come back"(tab) {
     await tab.resume(finishedGame, "/?wind=5");
+    await expectSameAfterReset(tab);
+  },
+
+  async "on each other screen, every canvas is as it was after a reset, and after a second"(tab) {
+    for (const saved of [null, game(5, "revealed", [1, 2]), finishedTrial]) {
+      await tab.resume(saved, "/");
+      await expectSameAfterReset(tab);
+    }
+
     await expectSameAfterReset(tab);
   },
 });
