@@ -1,4 +1,4 @@
-// The bare yard, seen from above. It's painted once, on a canvas of its own under the rest.
+// The bare yard, seen from above. It never moves, so it has a canvas of its own under the rest.
 import browser
 import math { tau }
 import random { Rng }

@@ -31,7 +31,7 @@ view Thumbnail(finished: Game, round: Size, marked: Card) {
     aria-pressed={round == play.round}
     on.click={play.look_back(round)}
   >
-    <canvas aria-hidden="true" on.mount={await paint_thumbnail(element, finished, round)}></canvas>
+    <canvas aria-hidden="true" on.mount={await keep_painted(element, finished, round)}></canvas>
     <span>
       <Icon name={if marked.is_read() { icons.check } else { icons.x }}/>
       {if finished.is_trial() { round + 1 } else { course.scraps_in(round) }}
@@ -39,9 +39,16 @@ view Thumbnail(finished: Game, round: Size, marked: Card) {
   </button>
 }
 
-fn paint_thumbnail(canvas: HTMLCanvasElement, finished: Game, round: Size) {
+// The browser wipes its canvases when it resets its graphics.
+fn keep_painted(canvas: HTMLCanvasElement, finished: Game, round: Size) {
+  canvas.on_contextrestored(_ => paint_thumbnail(canvas, finished, round))
+
   // Each waits its turn, so that dealing all the yards again doesn't stall the page.
   await sleep(60ms * round)
+  paint_thumbnail(canvas, finished, round)
+}
+
+fn paint_thumbnail(canvas: HTMLCanvasElement, finished: Game, round: Size) {
   brush = Brush.sized(canvas, 240, 5.0) else return
   ribbons.paint(brush, ribbon.weave(finished.yard_in(round).weather), 1.0, 0.0)
 }

@@ -9,7 +9,7 @@ import ../state/scene
 
 pub view Stage() {
   <div class="stage" class.night={scene.is_night}>
-    <canvas class="earth" aria-hidden="true" on.mount={earth.paint(element)}></canvas>
+    <canvas class="earth" aria-hidden="true" on.mount={keep_earth_painted(element)}></canvas>
     <canvas
       id="yard"
       class.pinning={play.is_guessing}
@@ -29,6 +29,12 @@ pub view Stage() {
       on.pointercancel={pinning.cancel_press(event)}
     ></canvas>
   </div>
+}
+
+// The browser wipes its canvases when it resets its graphics.
+fn keep_earth_painted(canvas: HTMLCanvasElement) {
+  canvas.on_contextrestored(_ => earth.paint(canvas))
+  earth.paint(canvas)
 }
 
 fn animate(canvas: HTMLCanvasElement) {
