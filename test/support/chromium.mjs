@@ -151,18 +151,23 @@ class Tab {
 
 // Runs each of `tests`, which are functions of a Tab under their titles, in a tab of its own.
 export async function runTests(flags, tests) {
+  // Chromium can't have its sandbox as root, or where Stet has been told that it can't.
+  const hasSandbox = process.getuid() !== 0 && !process.env.STET_NO_BROWSER_SANDBOX;
   const [server, profile] = [serve(), fs.mkdtempSync(path.join(os.tmpdir(), "eye-"))];
   const browser = spawn(
     process.env.CHROME ?? process.env.CHROME_PATH ?? "chromium",
     [
       "--headless", "--remote-debugging-pipe", `--user-data-dir=${profile}`, "--window-size=900,600",
-      // With less motion, a reveal holds still and can be compared. Root can't have the sandbox.
-      "--force-prefers-reduced-motion", ...(process.getuid() === 0 ? ["--no-sandbox"] : []), ...flags,
+      // With less motion, a reveal holds still and can be compared.
+      "--force-prefers-reduced-motion", ...(hasSandbox ? [] : ["--no-sandbox"]), ...flags,
     ],
     { stdio: ["ignore", "ignore", "ignore", "pipe", "pipe"], timeout: 600_000 },
   );
 
   const [send, ended] = [connect(browser), new Promise((resolve) => browser.on("close", resolve))];
+
+  // If the browser ends early, nothing is left to wait for, and Node exits with a failure.
+  ended.then(() => server.close());
   for (const [title, test] of Object.entries(tests)) {
     const { targetId } = await send("Target.createTarget", { url: "about:blank" });
     const { sessionId } = await send("Target.attachToTarget", { targetId, flatten: true });
@@ -179,6 +184,5 @@ export async function runTests(flags, tests) {
 
   send("Browser.close");
   await ended;
-  server.close();
   fs.rmSync(profile, { recursive: true, maxRetries: 10 });
 }
