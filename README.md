@@ -10,17 +10,9 @@ gets harder as you read yards and easier as you misread them.
 It's written in Stet, whose pages are experimental. It has been tried only in Chromium.
 
     stet run --watch    # serves it at http://127.0.0.1:8080, and needs Node 22.15 or later
-    stet test           # the page's tests need Chromium
+    stet test --scripts # the page's tests and those in test/ need Chromium
     stet prove
     stet release        # writes the site to site/dist
-
-## Questions for the owner
-
-- Should Undo take back a look or a reveal? Each is a thing that you did in the yard, but no look is
-  ever given back, and the pins stay as they are once the wind has been seen. Those rules are kept, so
-  Undo takes back only changes to the pins, and only until the reveal.
-- Should a double click on Undo take back one thing or two? On the other buttons it costs no more than
-  one click. Here every press counts, however quick, so that you can go back several things at speed.
 
 ## Playing
 
@@ -39,12 +31,27 @@ It's written in Stet, whose pages are experimental. It has been tried only in Ch
   a whole drag or loop, even a drag that ends where it began.
 - Undo leaves the pins exactly as they were before that thing, in place, spin and order. A yard scores
   just as if what was undone had never been done. It costs nothing, and there's no redo.
-- Aiming, choosing the next spin, looking again and anything that was refused don't count, and Undo
-  leaves them as they are.
+- Undo takes back neither a look nor a reveal. Aiming, choosing the next spin and anything that was
+  refused don't count either, and Undo leaves them as they are.
+- Every press counts, however quick, so a double click takes back two things.
 - With nothing to take back, the button is disabled and the keys do nothing. A key that's held down
   undoes once. Undoing in the middle of a drag or a loop drops that too.
 - A reveal, a reload or abandoning forgets what could have been undone. A reload keeps the pins.
 - The button shares a row with "Look again", so it doesn't push the main button down.
+
+## Where the buttons are
+
+- While you watch and pin on an upright screen of 360 × 640 or more, the whole yard, Undo, "Look again",
+  the spins and the main button are in sight together. The yard shrinks a little if it has to. On a
+  smaller screen, or one that's held sideways, you may have to scroll to the buttons.
+- No button moves when a look ends, or as pins come and go. The list always has room for five.
+- In a reveal, the tracks' switch and the main button stay in sight together, and the results scroll
+  behind them.
+- The main button is disabled for 0.9 s whenever it may have come where another control just was: as a
+  reveal begins, as the help closes, on the way back from a link, and when the page scrolls itself to
+  the yard or to advice. The key R doesn't wait.
+- Advice takes the hint's place for five seconds, so it covers nothing and has no ×. If that's out of
+  sight the page scrolls to it, except during a look. "Copied" has a line of its own under its button.
 
 ## The trial
 
@@ -82,6 +89,8 @@ It's written in Stet, whose pages are experimental. It has been tried only in Ch
   left, so that a cluster isn't a clue.
 - A tab has one game or trial at a time, and closing the tab loses it. A reload keeps it, but loses
   the rest of a look that's under way.
+- The browser's Back shows the tab's game as it now stands. If another page has changed it, then as
+  with a reload, the rest of a look, what could be undone and the yard being looked back at are forgotten.
 - Abandoning either, from the help, doesn't ask twice. It leads to the first screen, with no link.
 - A link to another course offers the way back to a game or trial that's under way in that tab, and
   replaces it only if you abandon it. One that's over gives way to the link.
@@ -90,11 +99,24 @@ It's written in Stet, whose pages are experimental. It has been tried only in Ch
 - A saved game or trial is set aside, and you start again, if any yard's marking or step isn't what
   its pins earn. A saved best for the game is ignored unless it's the number of scraps in some yard.
 
+## Limits
+
+- Undo in the middle of a drag drops the drag, and takes back the change before it too.
+- If two copies of a duplicated tab finish the same trial, only the first counts, even toward your best
+  limit.
+- A bend can lie inside a whirl's wider loops, so closed ribbons may go round its marker.
+- A parting within 0.8 m of the fence isn't counted as one, so the reveal doesn't mark it.
+- A very short drag, up to about 0.4 m on a phone or 0.2 m with a mouse, reverses a pin and doesn't move it.
+- A loop's tail counts as part of the loop, so it pulls the pin off center.
+- A damaged link, such as `?wind=5.`, deals other yards without saying so.
+- The letter keys go by their letters, so they do nothing in a layout such as Russian.
+- In a light high-contrast theme, the tracks, the ribbons and the trial's path are hard to see.
+
 ## The rules that it keeps
 
 The proofs cover the rules, and not the page. So for every rule below, it's only tested that the page
 turns your taps, loops and keys into the right changes, draws the yard that's marked, and saves the
-result. REVIEWS.md lists cases where the page gets this wrong.
+result.
 
 **Proved,** for every input:
 
@@ -180,6 +202,12 @@ These catch a damaged save, but don't stop someone from writing one that could h
   and the record. They read the canvas's pixels for scraps in all eight yards and at step 11, and for
   pins, ribbons and markers. They also see that a look begins with the whole yard in sight in windows of
   24 shapes, and that a double click on a game's button, other than Undo, costs no more than one click.
+- All of "Where the buttons are". Tests tap places on simulated touch screens, and measure the controls
+  on 30 upright phones and on screens of other shapes.
+- That after Back, the yard that you watch is the one that's named, marked and revealed. test/back.mjs
+  compares pages that Chromium has restored with new ones.
+- That everything is drawn again after the browser resets its graphics. test/graphics_reset.mjs imitates
+  a reset, and slow/graphics_crash.sh, which takes over a minute and is run by hand, causes real ones.
 - That nothing hides a track, and that the eyes show between the tracks. Tests read the pixels on a
   phone, at step 11 and at 240 and 400 scraps, with pins standing on eyes and on tracks.
 
@@ -193,7 +221,8 @@ the canvas, state/ has the vars, and views/ has the markup. A trial is a `Game` 
 two share their pins, looks, marking and saving. What can be undone is kept beside the `Game`, in a
 `Takebacks`, and is never saved.
 
-It uses Stet's look, icons, dialog, toasts, tooltips and shortcuts. It leaves extra/gestures, which is
+It uses Stet's look, icons, dialog, tooltips and shortcuts. It leaves toasts, which float over the page,
+since a phone's screen has no corner where one wouldn't hide a control. It leaves extra/gestures, which is
 for panning and zooming, and holds back the start of a stroke that a loop needs. It leaves
 extra/data_table too, since a yard's results and a trial's counts and record are short lists, and have
 no columns to sort. And it leaves extra/undo, which keeps steps for redo and forgets those past a

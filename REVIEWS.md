@@ -1,5 +1,8 @@
 # Reviews
 
+The six bugs below have been fixed. The nine matters for the owner stay as they are, and README.md gives
+them under "Limits".
+
 ## 2027-01-09, of ad958c8
 
 I played the released site in headless Chromium by mouse, keys and simulated touch, at ten phone sizes.
