@@ -173,7 +173,7 @@ test "after a tap on any control, the main button can't be pressed where another
   set_time_limit(480s)
   (screen, stage) = (each((320, 568), (390, 664)), each(Stage.guessing, :revealed))
   cover = each(Cover.all)
-  var played = game_at(wind_number, 6)
+  var played = after_first_look(5)
   if stage == :revealed { played.reveal() }
   tab = open_phone(screen, none)
   tab.set_frame_rate(2)
@@ -315,10 +315,10 @@ fn expect_in_place(tab: BrowserTab, before: [BoundingBox]) {
   expect after[..kept] == before[..kept]
 }
 
-// The hint for a yard with no pins is a line shorter than the other at some of these widths.
+// At a width of 465, the hint for a yard with no pins is a line shorter than the other.
 test "on a screen of any shape, however it's scrolled, no control moves as pins come and go" {
   set_time_limit(480s)
-  screen = each((320, 568), (360, 640), (390, 844), (490, 800), (700, 360), (1280, 600))
+  screen = each((320, 568), (360, 640), (390, 844), (465, 800), (700, 360), (1280, 600))
   tab = open_phone(screen, none)
   tab.set_frame_rate(2)
   for removal in Removal.all {
