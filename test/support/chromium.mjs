@@ -1,5 +1,6 @@
 // Opens the built site in a real Chromium, for what a page test's tab can't do.
 import { spawn } from "node:child_process";
+import { once } from "node:events";
 import fs from "node:fs";
 import http from "node:http";
 import os from "node:os";
@@ -24,16 +25,17 @@ function holdFrameClock() {
   };
 }
 
-function serve() {
+async function serve() {
   const server = http.createServer((request, response) => {
-    const { pathname } = new URL(request.url, process.env.URL);
+    const { pathname } = new URL(request.url, "http://127.0.0.1");
     const file = path.join(process.env.SITE, pathname === "/" ? "index.html" : pathname);
     if (!fs.existsSync(file)) return response.writeHead(404).end();
     response.writeHead(200, { "content-type": contentTypes[path.extname(file)] });
     response.end(fs.readFileSync(file));
   });
 
-  return server.listen(process.env.PORT, "127.0.0.1");
+  await once(server.listen(0, "127.0.0.1"), "listening");
+  return server;
 }
 
 // Returns a function that sends a DevTools command down the browser's pipe, and gives its result.
@@ -64,7 +66,10 @@ export async function eventually(check) {
 }
 
 class Tab {
-  constructor(send) { this.send = send; }
+  constructor(origin, send) {
+    this.origin = origin;
+    this.send = send;
+  }
 
   // Calls a function in the page.
   async run(code, ...args) {
@@ -85,7 +90,7 @@ class Tab {
   }
 
   visit(address) {
-    return this.leave(() => this.send("Page.navigate", { url: process.env.URL + address }));
+    return this.leave(() => this.send("Page.navigate", { url: this.origin + address }));
   }
 
   // Opens a page that has this game saved.
@@ -153,7 +158,8 @@ class Tab {
 export async function runTests(flags, tests) {
   // Chromium can't have its sandbox as root, or where Stet has been told that it can't.
   const hasSandbox = process.getuid() !== 0 && !process.env.STET_NO_BROWSER_SANDBOX;
-  const [server, profile] = [serve(), fs.mkdtempSync(path.join(os.tmpdir(), "eye-"))];
+  const [server, profile] = [await serve(), fs.mkdtempSync(path.join(os.tmpdir(), "eye-"))];
+  const origin = `http://127.0.0.1:${server.address().port}`;
   const browser = spawn(
     process.env.CHROME ?? process.env.CHROME_PATH ?? "chromium",
     [
@@ -171,7 +177,7 @@ export async function runTests(flags, tests) {
   for (const [title, test] of Object.entries(tests)) {
     const { targetId } = await send("Target.createTarget", { url: "about:blank" });
     const { sessionId } = await send("Target.attachToTarget", { targetId, flatten: true });
-    const tab = new Tab((method, params) => send(method, params, sessionId));
+    const tab = new Tab(origin, (method, params) => send(method, params, sessionId));
     await tab.send("Page.enable");
     await tab.send("Page.addScriptToEvaluateOnNewDocument", { source: `(${holdFrameClock})()` });
     await test(tab).catch((failure) => {
