@@ -131,8 +131,28 @@ test "on any upright phone, the yard and all its buttons are in sight together" 
   }
 }
 
+// A button is drawn smaller while it's pressed, and Chromium keeps it so for a moment after a tap.
+// That moment passes in real time, which `wait` skips, so this asks until it's over.
+fn let_buttons_spring_back(tab: BrowserTab) {
+  for _ in 0..5000 {
+    if tab.count(css("button:active")) == 0 { return }
+  }
+
+  panic("a button stays pressed")
+}
+
 fn controls(tab: BrowserTab) -> List<BoundingBox> {
+  let_buttons_spring_back(tab)
   tab.bounding_boxes(css("main button, main label"))
+}
+
+test "a button that has just been tapped is measured at its full size" {
+  tab = open_phone((1280, 800), game_in(:finished))
+  before = controls(tab)
+  for _ in 0..3 {
+    tab.tap("Copy a challenge")
+    expect controls(tab) == before
+  }
 }
 
 // Nothing covers a control, and none has moved once the time is up.
