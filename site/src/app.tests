@@ -1,6 +1,7 @@
 import json
 import test_tabs { css, open_tab, wait }
-import ./helpers { answer, at, game_in, resume, rows, saved_game, start_game, tap, yard_canvas }
+import ./helpers { answer, resume, rows, saved_game, start_game, tap, yard_canvas }
+import ./rules/samples { at, game_in }
 import ./rules/vector { Vector }
 
 with test_tabs

@@ -1,11 +1,10 @@
 // These tap places on a phone's screen, as a finger does, whatever has come to be there.
 import json
 import test_tabs { BoundingBox, BrowserTab, becomes_true, css, open_blank_tab, wait }
-import ./helpers {
-  at, game_at, game_in, meters, pixel, rows, saved_game, trial_after, wind_number, yard_canvas,
-}
+import ./helpers { pixel, rows, saved_game, yard_canvas }
 import ./rules/game { Game, Stage }
 import ./rules/pin { Pin }
+import ./rules/samples { at, game_at, game_in, meters, trial_after, wind_number }
 import ./rules/vector { Vector }
 
 with test_tabs

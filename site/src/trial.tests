@@ -2,10 +2,13 @@
 import json
 import test_tabs { BrowserTab, css, open_blank_tab, open_tab, wait }
 import ./helpers {
-  answer, at, game_at, game_in, old_save, pin_eye, press_main_button, resume, rows, saved_game,
-  start_game, tap, trial_after, trial_number, weather_in, wind_number, yard_canvas,
+  answer, pin_eye, press_main_button, resume, rows, saved_game, start_game, tap, weather_in,
+  yard_canvas,
 }
 import ./rules/game { Game }
+import ./rules/samples {
+  at, at_last_yard, game_at, game_in, old_save, trial_after, trial_number, wind_number,
+}
 
 with test_tabs
 
@@ -142,16 +145,6 @@ test "a game that was saved before there were trials goes on from its fourth yar
 const to_step_9 = "RRRRRMRMMMM"
 const to_step_6 = "RRMRMMRMMRM"
 const to_no_limit = "MMMMMMMMMMM"
-
-fn at_last_yard(letters: Str, number: Int) -> Game {
-  var played = trial_after(letters, number: number)
-  while played.yard_in(played.round).weather.eyes.is_empty() {
-    played.reveal()
-    played.go_on()
-  }
-
-  played
-}
 
 fn load(tab: BrowserTab, played: Game) {
   tab.store(:session, "game", json.encode(played))

@@ -1,11 +1,12 @@
 // These undo slips on the page.
 import json
-import test_tabs { BrowserTab, css, open_blank_tab, wait }
+import test_tabs { BrowserTab, css, open_blank_tab }
 import ./helpers {
-  after_a_look, answer, at, game_at, head_at, meters, point, press_main_button, resume, rows,
-  saved_game, start_game, stroke, tap, trial_after, wind_number, yard_canvas,
+  after_a_look, answer, head_at, point, press_main_button, resume, rows, saved_game, start_game,
+  stroke, tap, yard_canvas,
 }
 import ./rules/pin { Pin }
+import ./rules/samples { at, game_at, meters, trial_after, wind_number }
 import ./rules/vector { Vector }
 
 with test_tabs

@@ -1,4 +1,5 @@
 import ./rules/pin { Pin }
+import ./rules/samples { pin_at }
 import ./rules/survey { Eye, Parting }
 import ./rules/vector { Vector }
 import ./rules/weather { Bend }
@@ -14,9 +15,7 @@ const shown = Weather {
   bends: [Bend { place: Vector { x: 750.0 }, heading: Vector { x: 1.0 }, spin: :clockwise }],
 }
 
-fn pins_at(xs: [F64], spin: Spin = :clockwise) -> List<Pin> {
-  xs.map(x => Pin { place: Vector { x }, spin })
-}
+fn pins_at(xs: [F64], spin: Spin = :clockwise) -> List<Pin> { xs.map(x => pin_at(x, spin: spin)) }
 
 test "the verdict fits the card" {
   answers: List<List<F64>> = [[100.0, 400.0], [100.0, 450.0], [], [100.0], [100.0, 400.0, 900.0]]

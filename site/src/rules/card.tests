@@ -1,8 +1,7 @@
 import ./course { Number, Round }
+import ./samples { pin_at }
 import ./vector { Vector }
 import ./wind { Spin }
-
-fn pin_at(x: F64, spin: Spin = :clockwise) -> Pin { Pin { place: Vector { x }, spin } }
 
 const two_eyes: List<Eye> = [
   Eye { place: Vector { x: 200.0 }, spin: :clockwise },

@@ -1,4 +1,4 @@
-import ../helpers { trial_after }
+import ./samples { trial_after }
 
 const eye = Eye { place: Vector { x: 400.0, y: 400.0 }, spin: :clockwise }
 const good_pin = Pin { place: eye.place, spin: :clockwise }

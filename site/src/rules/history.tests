@@ -1,4 +1,4 @@
-import ../helpers { game_in, trial_after }
+import ./samples { game_in, trial_after }
 
 test "the last ten trials are kept, and the best however old" {
   var history = History()

@@ -1,7 +1,7 @@
+import ./samples { pin_at }
 import ./vector { Vector }
 import ./wind { Spin }
 
-fn pin_at(x: F64, spin: Spin = :clockwise) -> Pin { Pin { place: Vector { x }, spin } }
 fn eye_at(x: F64, spin: Spin = :clockwise) -> Eye { Eye { place: Vector { x }, spin } }
 
 expect best([], [eye_at(0.0)]) == Best { pairing: [], points: 0 }

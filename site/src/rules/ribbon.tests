@@ -1,10 +1,4 @@
-import random
-import ./weather { WhirlCount }
-
-fn weather_for(seed: Int, whirls: WhirlCount) -> Weather {
-  var rng = random.new(seed)
-  weather.brew(edit rng, whirls)
-}
+import ./samples { weather_for }
 
 test "ribbons run with the wind, at its speed" {
   shown = weather_for(each(0..6), each(0, 1, 2, 3))

@@ -1,6 +1,6 @@
-import ../helpers { old_save, trial_after }
 import ./course { Number }
 import ./game { PinChange }
+import ./samples { old_save, trial_after }
 import ./vector { Vector }
 import ./wind { Spin }
 

@@ -1,12 +1,9 @@
-import ./pin { Pin }
-import ./vector { Vector }
+import ./samples { at, pin_at }
 import ./wind { Spin }
-
-fn pin_at(x: F64) -> Pin { Pin { place: Vector { x, y: 500.0 }, spin: :clockwise } }
 
 test "there's no limit to how much can be undone" {
   var played = Game(5), kept = Takebacks()
-  expect kept.change_pins(edit played, :add(pin_at(100.0)))
+  expect kept.change_pins(edit played, :add(pin_at(100.0, y: 500.0)))
   for _ in 0..3000 { expect kept.change_pins(edit played, :flip(0)) }
   for _ in 0..=3000 { expect kept.undo(edit played) }
   expect played == Game(5) and not kept.undo(edit played)
@@ -14,11 +11,14 @@ test "there's no limit to how much can be undone" {
 
 test "neither a look nor the reveal is taken back" {
   var played = Game(5), kept = Takebacks()
-  for x in [100.0, 200.0] { expect kept.change_pins(edit played, :add(pin_at(x))) }
+  for x in [100.0, 200.0] {
+    expect kept.change_pins(edit played, :add(pin_at(x, y: 500.0)))
+  }
+
   expect played.take_look() and kept.undo(edit played)
-  expect played.pins == [pin_at(100.0)] and played.looks_left == 2
+  expect played.pins == [pin_at(100.0, y: 500.0)] and played.looks_left == 2
   expect played.reveal() and not kept.undo(edit played)
-  expect played.pins == [pin_at(100.0)] and played.stage == :revealed
+  expect played.pins == [pin_at(100.0, y: 500.0)] and played.stage == :revealed
 }
 
 // Some of these places are beyond the fence, and some of these pins aren't there.
@@ -28,8 +28,8 @@ type Deed = add(Across, Spin) | move(Index, Across) | flip(Index) | remove(Index
 
 fn change_for(deed: Deed) -> PinChange? {
   match deed {
-    :add(x, spin) => :add(Pin { ..pin_at(F64(x)), spin })
-    :move(index, x) => :move(index, pin_at(F64(x)).place)
+    :add(x, spin) => :add(pin_at(F64(x), y: 500.0, spin: spin))
+    :move(index, x) => :move(index, at(F64(x), 500.0))
     :flip(index) => :flip(index)
     :remove(index) => :remove(index)
     :undo => none

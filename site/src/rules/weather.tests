@@ -1,9 +1,5 @@
 // These check the answers by ways that share nothing with the survey but the wind itself.
-
-fn weather_for(seed: Int, whirls: WhirlCount) -> Weather {
-  var rng = random.new(seed)
-  brew(edit rng, whirls)
-}
+import ./samples { weather_for }
 
 // How many times a scrap that's dropped beside a place goes clockwise round it while staying close.
 fn laps_round(wind: Wind, center: Vector) -> F64 {

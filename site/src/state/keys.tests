@@ -1,5 +1,6 @@
 import test_tabs { BrowserTab, css, open_tab, wait }
-import ../helpers { at, eyes_in, head_at, rows, saved_game, start_game }
+import ../helpers { eyes_in, head_at, rows, saved_game, start_game }
+import ../rules/samples { at }
 
 with test_tabs
 

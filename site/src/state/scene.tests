@@ -1,17 +1,18 @@
 // These read the canvas back, and compare it with the yard that was dealt.
 import test_tabs { BrowserTab, css, open_blank_tab, wait }
 import ../helpers {
-  answer, game_at, resume, saved_game, paint_at, paint_for, pin_eye, pixel, press_main_button,
-  play_on, start_game, trial_after, wind_number, yard_canvas,
+  answer, paint_at, paint_for, pin_eye, pixel, press_main_button, resume, saved_game, start_game,
+  yard_canvas,
 }
 import ../rules/course
 import ../rules/game { Game }
-import ../rules/pin { Pin }
-import ../rules/scrap { Scrap }
-import ../rules/vector { Vector }
-import ../rules/ribbon
 import ../rules/ground
+import ../rules/pin { Pin }
+import ../rules/ribbon
+import ../rules/samples { game_at, play_on, trial_after, wind_number }
+import ../rules/scrap { Scrap }
 import ../rules/trial
+import ../rules/vector { Vector }
 
 with test_tabs
 

@@ -1,7 +1,8 @@
 import test_tabs { BrowserTab, css, wait }
 import ../helpers {
-  after_a_look, at, head_at, pixel, point, rows, saved_game, start_game, stroke, tap, yard_canvas,
+  after_a_look, head_at, pixel, point, rows, saved_game, start_game, stroke, tap, yard_canvas,
 }
+import ../rules/samples { at }
 
 with test_tabs
 

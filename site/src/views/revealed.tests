@@ -1,10 +1,10 @@
 import test_tabs { css, wait }
 import ../helpers {
-  answer, at, eyes_in, head_at, paint_at, paint_for, pin_eye, press_main_button, rows, start_game,
-  tap, wind_number,
+  answer, eyes_in, head_at, paint_at, paint_for, pin_eye, press_main_button, rows, start_game, tap,
 }
-import ../rules/survey { Eye }
 import ../rules/course
+import ../rules/samples { at, wind_number }
+import ../rules/survey { Eye }
 
 with test_tabs
 

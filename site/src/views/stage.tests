@@ -1,5 +1,6 @@
 import test_tabs { BrowserTab, css, open_blank_tab, role, wait }
-import ../helpers { game_at, resume, rows, saved_game, start_game, wind_number, yard_canvas }
+import ../helpers { resume, rows, saved_game, start_game, yard_canvas }
+import ../rules/samples { game_at, wind_number }
 
 with test_tabs
 

@@ -1,9 +1,10 @@
 import test_tabs { BoundingBox, BrowserTab, css, wait }
 import ../helpers {
-  answer, game_at, resume, wind_number, eyes_in, paint_at, paint_for, paint_of, pin_eye,
-  press_main_button, rows, start_game,
+  answer, eyes_in, paint_at, paint_for, paint_of, pin_eye, press_main_button, resume, rows,
+  start_game,
 }
 import ../rules/pin { Pin }
+import ../rules/samples { game_at, wind_number }
 import ../rules/vector { Vector }
 
 with test_tabs

@@ -1,6 +1,7 @@
 import test_tabs { BrowserTab, css, wait }
-import ../helpers { at, paint_at, paint_for, play_on, resume, rows, trial_after, trial_number }
+import ../helpers { paint_at, paint_for, resume, rows }
 import ../rules/pin { Pin }
+import ../rules/samples { at, play_on, trial_after, trial_number }
 import ../rules/trial
 
 with test_tabs

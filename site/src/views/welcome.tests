@@ -1,6 +1,7 @@
 import test_tabs { css, wait }
-import ../helpers { game_at, game_in, resume, rows, saved_game, wind_number }
+import ../helpers { resume, rows, saved_game }
 import ../rules/game { Stage }
+import ../rules/samples { game_at, game_in, wind_number }
 
 with test_tabs
 
