@@ -1,14 +1,14 @@
-import json
 import test_tabs { css, open_tab, wait }
-import ./helpers { answer, resume, rows, saved_game, start_game, tap, yard_canvas }
+import ./helpers {
+  answer, click_yard, load, open_page, rows, saved_game, shows_whole_yard, start_game,
+}
 import ./rules/samples { at, game_in }
 import ./rules/vector { Vector }
 
 with test_tabs
 
 test "a yard can be looked at three times, one look after another" {
-  tab = open_tab("/")
-  tab.set_frame_rate(10)
+  tab = open_page(none)
   tab.click("Start watching")
   for _ in 0..2 {
     wait(7s)
@@ -42,7 +42,7 @@ test "the help holds up the look" {
 
 test "a game that's abandoned during a look leads to the first screen, and then a whole new one" {
   tab = start_game()
-  tap(tab, at(300.0, 300.0))
+  click_yard(tab, at(300.0, 300.0))
   wait(5s)
   tab.click("How to play")
   tab.click("Abandon this game")
@@ -62,13 +62,10 @@ test "an abandoned game doesn't come back with a reload" {
 }
 
 test "the page fits a phone, where the look begins with the yard in sight" {
-  tab = open_tab("/")
-  tab.set_frame_rate(10)
-  tab.resize(340, 600)
+  tab = open_page(none, screen: (340, 600))
   tab.click("Start watching")
   wait(500ms)
-  box = tab.bounding_box(yard_canvas())
-  expect box.y >= -1.0 and box.y + box.height <= 600.0
+  expect shows_whole_yard(tab, (340, 600))
   expect not tab.overflows_horizontally(css("html"))
   answer(tab)
   expect not tab.overflows_horizontally(css("html"))
@@ -88,11 +85,10 @@ test "the sound stays off after a reload" {
 }
 
 test "the game can be played when the browser won't save it" {
-  tab = open_tab("/")
-  tab.set_frame_rate(10)
+  tab = open_page(none)
   tab.set_storage_full(true)
   tab.click("Start watching")
-  tap(tab, at(300.0, 300.0))
+  click_yard(tab, at(300.0, 300.0))
   expect rows(tab) == ["1 clockwise"]
   answer(tab)
   expect tab.is_visible("Next yard: 240 scraps")
@@ -106,13 +102,12 @@ fn irreversible_part(played: Game) -> (Int, game.Stage, Int, List<Vector>) {
 test "a double click on any button costs no more than one click" {
   set_time_limit(480s)
   played = game_in(each(game.Stage.all))
-  tab = resume(played)
+  tab = open_page(played)
   tab.set_frame_rate(2)
   (panel, buttons) = (tab.bounding_box(css(".panel")), tab.bounding_boxes(css(".panel button")))
   for button in buttons {
     [once, twice] = [false, true].map(is_double => {
-      tab.store(:session, "game", json.encode(played))
-      tab.visit("/")
+      load(tab, played, address: "/")
       wait(1s)
       tab.point_at(css(".panel"), button.x + 15.0 - panel.x, button.y + 15.0 - panel.y)
       if is_double {

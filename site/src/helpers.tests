@@ -1,6 +1,7 @@
-// Steps that the page's tests share. Places are in the yard's units.
+// Steps that the page's tests share. Places are in the yard's units. A click or a stroke is made
+// with the mouse, and a tap with a finger.
 import json
-import test_tabs { BrowserTab, TestColor, css, open_blank_tab, wait }
+import test_tabs { BoundingBox, BrowserTab, TestColor, css, open_blank_tab, wait }
 import ./rules/course { Round }
 import ./rules/game { Game }
 import ./rules/samples { at, wind_number }
@@ -9,13 +10,47 @@ import ./rules/vector { Vector }
 import ./rules/weather { Weather }
 import ./rules/wind { Spin }
 
-pub fn yard_canvas() -> Text { css("#yard") }
+pub const tracks_switch = "Show what the scraps told you"
 
-pub fn start_game() -> BrowserTab {
+pub fn yard_canvas() -> Text { css("#yard") }
+pub fn main_button() -> Text { css(".panel .primary") }
+
+// A window's width and height, in pixels.
+pub type Screen = (Int, Int)
+
+const desktop: Screen = (1280, 800)
+
+// Opens a tab that has this game saved, or none.
+pub fn open_page(
+  played: Game?,
+  address: Str? = none,
+  screen: Screen = desktop,
+  has_touch: Bool = false,
+) -> BrowserTab {
   tab = open_blank_tab()
+  if has_touch { tab.add_touch_screen() }
   tab.set_frame_rate(10)
-  tab.visit("/?wind={wind_number}")
-  tab.click("Start watching")
+  tab.resize(screen.0, screen.1)
+  load(tab, played, address: address)
+  tab
+}
+
+// Saves a game in the tab, or none, and visits `address`, or else the game's link if it has one.
+pub fn load(tab: BrowserTab, played: Game?, address: Str? = none) {
+  link = played?.link_number().map(number => "/?wind={number}") else "/"
+  load_text(tab, played.map(it => json.encode(it)), address else link)
+}
+
+// The same, for a save that's old or damaged.
+pub fn load_text(tab: BrowserTab, saved: Text?, address: Str) {
+  tab.store(:session, "game", saved)
+  tab.visit(address)
+}
+
+// Starts the samples' course from its link, so that its first look is under way.
+pub fn start_game(screen: Screen = desktop, has_touch: Bool = false) -> BrowserTab {
+  tab = open_page(none, address: "/?wind={wind_number}", screen: screen, has_touch: has_touch)
+  if has_touch { tab.tap("Start watching") } else { tab.click("Start watching") }
   tab
 }
 
@@ -23,14 +58,6 @@ pub fn start_game() -> BrowserTab {
 pub fn after_a_look() -> BrowserTab {
   tab = start_game()
   wait(8s)
-  tab
-}
-
-pub fn resume(played: Game) -> BrowserTab {
-  tab = open_blank_tab()
-  tab.set_frame_rate(10)
-  tab.store(:session, "game", json.encode(played))
-  tab.visit(if played.is_trial() { "/" } else { "/?wind={played.number}" })
   tab
 }
 
@@ -47,7 +74,7 @@ pub fn point(tab: BrowserTab, place: Vector) {
   tab.point_at(yard_canvas(), target.x, target.y)
 }
 
-// Presses at the first place, and lets go at the last.
+// Presses the mouse at the first place, and lets go at the last.
 pub fn stroke(tab: BrowserTab, places: [Vector]) {
   point(tab, places[0])
   tab.pointer_down()
@@ -55,13 +82,49 @@ pub fn stroke(tab: BrowserTab, places: [Vector]) {
   tab.pointer_up()
 }
 
-pub fn tap(tab: BrowserTab, place: Vector) { stroke(tab, [place]) }
+pub fn click_yard(tab: BrowserTab, place: Vector) { stroke(tab, [place]) }
+
+pub fn middle_of(box: BoundingBox) -> Vector {
+  at(box.x + box.width / 2.0, box.y + box.height / 2.0)
+}
+
+pub fn spot_of(tab: BrowserTab, target: Str) -> Vector { middle_of(tab.bounding_box(target)) }
+
+// A finger taps whatever has come to be at a spot, which is in pixels from the screen's top left.
+pub fn tap_spot(tab: BrowserTab, spot: Vector) {
+  front = css(if tab.is_visible(css("dialog")) { "dialog" } else { "html" })
+  box = tab.bounding_box(front)
+  tab.finger_down(front, spot.x - box.x, spot.y - box.y)
+  tab.finger_up()
+}
+
+pub fn tap_yard(tab: BrowserTab, place: Vector) {
+  yard = tab.bounding_box(yard_canvas())
+  tap_spot(tab, at(yard.x, yard.y) + pixel(tab, place))
+}
+
+pub fn draw_half_loop(tab: BrowserTab, center: Vector) {
+  places = [at(0.0, -75.0), at(75.0, 0.0), at(0.0, 75.0)].map(it => pixel(tab, center + it))
+  tab.finger_down(yard_canvas(), places[0].x, places[0].y)
+  for place in places[1..] { tab.finger_move(yard_canvas(), place.x, place.y) }
+  tab.finger_up()
+}
+
+pub fn is_in_sight(box: BoundingBox, screen: Screen) -> Bool {
+  min(box.x, box.y) >= -0.5
+    and box.x + box.width <= F64(screen.0) + 0.5
+    and box.y + box.height <= F64(screen.1) + 0.5
+}
+
+pub fn shows_whole_yard(tab: BrowserTab, screen: Screen) -> Bool {
+  is_in_sight(tab.bounding_box(yard_canvas()), screen)
+}
 
 pub fn eyes_in(round: Round) -> List<Eye> { course.deal(wind_number, round).weather.eyes }
 
 pub fn pin_eye(tab: BrowserTab, eye: Eye, off_by: Vector = Vector {}) {
   tab.click(eye.spin.label)
-  tap(tab, eye.place + off_by)
+  click_yard(tab, eye.place + off_by)
 }
 
 // The yard that the tab's game or trial has reached.
@@ -70,7 +133,7 @@ pub fn weather_in(tab: BrowserTab) -> Weather {
   played.yard_in(played.round).weather
 }
 
-pub fn press_main_button(tab: BrowserTab) { tab.click(css(".panel .primary")) }
+pub fn press_main_button(tab: BrowserTab) { tab.click(main_button()) }
 
 // Waits out the first look, gives the answer, and waits for all of the reveal to be drawn.
 pub fn answer(tab: BrowserTab) {

@@ -1,60 +1,15 @@
 // These tap places on a phone's screen, as a finger does, whatever has come to be there.
-import json
-import test_tabs { BoundingBox, BrowserTab, becomes_true, css, open_blank_tab, wait }
-import ./helpers { pixel, rows, saved_game, yard_canvas }
+import test_tabs { BoundingBox, BrowserTab, becomes_true, css, wait }
+import ./helpers {
+  Screen, draw_half_loop, is_in_sight, load, main_button, middle_of, open_page, rows, saved_game,
+  spot_of, start_game, tap_spot, tap_yard, tracks_switch, yard_canvas,
+}
 import ./rules/game { Game, Stage }
 import ./rules/pin { Pin }
-import ./rules/samples { at, game_at, game_in, meters, trial_after, wind_number }
+import ./rules/samples { game_at, game_in, meters, trial_after, wind_number }
 import ./rules/vector { Vector }
 
 with test_tabs
-
-const tracks_switch = "Show what the scraps told you"
-
-type Screen = (Int, Int)
-
-fn open_phone(screen: Screen, played: Game?, address: Str = "/") -> BrowserTab {
-  tab = open_blank_tab()
-  tab.add_touch_screen()
-  tab.set_frame_rate(10)
-  tab.resize(screen.0, screen.1)
-  tab.store(:session, "game", json.encode(played))
-  tab.visit(address)
-  tab
-}
-
-fn start_on_phone(screen: Screen) -> BrowserTab {
-  tab = open_phone(screen, none, address: "/?wind={wind_number}")
-  tab.tap("Start watching")
-  wait(1s)
-  tab
-}
-
-fn main_button() -> Text { css(".panel .primary") }
-
-fn middle_of(box: BoundingBox) -> Vector { at(box.x + box.width / 2.0, box.y + box.height / 2.0) }
-
-fn spot_of(tab: BrowserTab, target: Str) -> Vector { middle_of(tab.bounding_box(target)) }
-
-// A spot is in pixels from the screen's top left corner.
-fn tap_spot(tab: BrowserTab, spot: Vector) {
-  front = css(if tab.is_visible(css("dialog")) { "dialog" } else { "html" })
-  box = tab.bounding_box(front)
-  tab.finger_down(front, spot.x - box.x, spot.y - box.y)
-  tab.finger_up()
-}
-
-fn tap_yard(tab: BrowserTab, place: Vector) {
-  yard = tab.bounding_box(yard_canvas())
-  tap_spot(tab, at(yard.x, yard.y) + pixel(tab, place))
-}
-
-fn draw_half_loop(tab: BrowserTab, center: Vector) {
-  places = [at(0.0, -75.0), at(75.0, 0.0), at(0.0, 75.0)].map(it => pixel(tab, center + it))
-  tab.finger_down(yard_canvas(), places[0].x, places[0].y)
-  for place in places[1..] { tab.finger_move(yard_canvas(), place.x, place.y) }
-  tab.finger_up()
-}
 
 const five_places: List<Vector> = [
   meters(3.0, 3.0), meters(8.0, 3.0), meters(13.0, 3.0), meters(17.0, 6.0), meters(17.0, 12.0),
@@ -71,12 +26,6 @@ fn after_first_look(pins: Int) -> Game {
   played
 }
 
-fn is_in_sight(box: BoundingBox, screen: Screen) -> Bool {
-  min(box.x, box.y) >= -0.5
-    and box.x + box.width <= F64(screen.0) + 0.5
-    and box.y + box.height <= F64(screen.1) + 0.5
-}
-
 fn are_apart(boxes: [BoundingBox]) -> Bool {
   boxes.all(box => boxes.count(other => other.overlaps(box)) == 1)
 }
@@ -89,7 +38,8 @@ fn expect_in_sight_together(tab: BrowserTab, screen: Screen, targets: [Text]) {
 test "a tap for Undo as the first look ends undoes, and all that's needed is in sight" {
   set_time_limit(120s)
   screen = each((360, 640), (390, 664), (414, 715))
-  tab = start_on_phone(screen)
+  tab = start_game(screen: screen, has_touch: true)
+  wait(1s)
   for _ in 0..2 { tap_yard(tab, meters(4.7, 14.5)) }
   expect rows(tab) == ["1 counterclockwise"]
   undo = spot_of(tab, "Undo")
@@ -104,7 +54,7 @@ test "a tap for Undo as the first look ends undoes, and all that's needed is in 
 test "a tap for the tracks just after a reveal begins draws them, and stays at that reveal" {
   set_time_limit(120s)
   screen = each((390, 750), (412, 785))
-  tab = open_phone(screen, game_at(wind_number, 1))
+  tab = open_page(game_at(wind_number, 1), screen: screen, has_touch: true)
   tab.tap("counterclockwise")
   for place in [meters(5.3, 8.1), meters(11.8, 15.0)] { tap_yard(tab, place) }
   tab.tap("Reveal the wind")
@@ -119,7 +69,11 @@ test "a tap for the tracks just after a reveal begins draws them, and stays at t
 // The trial's step has the longest name of any.
 test "on any upright phone, the yard and all its buttons are in sight together" {
   set_time_limit(120s)
-  tab = open_phone((360, 640), each(game_in(:guessing), trial_after("RRRR")))
+  tab = open_page(
+    each(game_in(:guessing), trial_after("RRRR")),
+    screen: (360, 640),
+    has_touch: true,
+  )
   buttons: List<Text> = ["Undo", "Look again", "clockwise", "counterclockwise", main_button()]
   for width in [360, 375, 390, 412, 440, 600] {
     for height in [640, 664, 715, 785, 932] {
@@ -146,7 +100,7 @@ fn controls(tab: BrowserTab) -> List<BoundingBox> {
 }
 
 test "a button that has just been tapped is measured at its full size" {
-  tab = open_phone((1280, 800), game_in(:finished))
+  tab = open_page(game_in(:finished), screen: (1280, 800), has_touch: true)
   before = controls(tab)
   for _ in 0..3 {
     tab.tap("Copy a challenge")
@@ -164,7 +118,7 @@ fn expect_still_for(tab: BrowserTab, time: Duration) {
 test "on a screen of any shape, no control moves or is covered as a reveal or a look goes on" {
   set_time_limit(240s)
   screen = each((320, 568), (360, 640), (390, 750), (600, 800), (844, 390), (1280, 500))
-  tab = open_phone(screen, game_at(wind_number, 5))
+  tab = open_page(game_at(wind_number, 5), screen: screen, has_touch: true)
   tab.tap(main_button())
   expect_still_for(tab, 2s)
   tab.tap("Next yard: 20 scraps")
@@ -172,19 +126,26 @@ test "on a screen of any shape, no control moves or is covered as a reveal or a 
   expect tab.is_enabled("Nothing spins here")
 }
 
-// What's over the yard's panel, or in its place.
-type Cover = nothing | help | link
-
 fn scroll_to_end(tab: BrowserTab) {
   tab.scroll_by(css(".panel"), 0.0, 2000.0)
   wait(200ms)
 }
 
-fn open_scene(tab: BrowserTab, played: Game, cover: Cover) {
-  tab.store(:session, "game", json.encode(played))
-  tab.visit(if cover == :link { "/?wind=6" } else { "/" })
+// Lets the main button become ready, and the page come to rest at its end.
+fn settle_at_end(tab: BrowserTab) {
   wait(1s)
-  if cover == :help { tab.tap("How to play") } else { scroll_to_end(tab) }
+  scroll_to_end(tab)
+  wait(1s)
+}
+
+// What's over the yard's panel, or in its place.
+type Cover = nothing | help | link
+
+fn put_on(tab: BrowserTab, cover: Cover) {
+  if cover == :link { tab.visit("/?wind=6") }
+  if cover != :help { return settle_at_end(tab) }
+  wait(1s)
+  tab.tap("How to play")
   wait(1s)
 }
 
@@ -194,9 +155,9 @@ test "after a tap on any control, the main button can't be pressed where another
   cover = each(Cover.all)
   var played = after_first_look(5)
   if stage == :revealed { played.reveal() }
-  tab = open_phone(screen, none)
+  tab = open_page(played, address: "/", screen: screen, has_touch: true)
   tab.set_frame_rate(2)
-  open_scene(tab, played, cover)
+  put_on(tab, cover)
   others = match cover {
     :nothing => ".panel button:not(.primary), .panel label"
     :help => "dialog button"
@@ -206,7 +167,11 @@ test "after a tap on any control, the main button can't be pressed where another
   boxes = tab.bounding_boxes(css(others)).filter(box => is_in_sight(box, screen))
   expect not boxes.is_empty()
   for index, box in boxes {
-    if index > 0 { open_scene(tab, played, cover) }
+    if index > 0 {
+      load(tab, played, address: "/")
+      put_on(tab, cover)
+    }
+
     tap_spot(tab, middle_of(box))
     wait(700ms)
     if tab.is_visible("Start watching") or tab.is_disabled(main_button()) { continue }
@@ -216,7 +181,7 @@ test "after a tap on any control, the main button can't be pressed where another
 }
 
 test "a second tap on Reveal doesn't leave the reveal" {
-  tab = open_phone((390, 664), game_in(:guessing))
+  tab = open_page(game_in(:guessing), screen: (390, 664), has_touch: true)
   spot = spot_of(tab, "Reveal the wind")
   tap_spot(tab, spot)
   wait(800ms)
@@ -244,7 +209,7 @@ test "a late or second tap to close advice leaves the pins, looks and answer alo
   set_time_limit(240s)
   (screen, advice) = (each((390, 664), (412, 785)), each(Advice.all))
   played = after_first_look(advice.pins)
-  tab = open_phone(screen, played)
+  tab = open_page(played, screen: screen, has_touch: true)
   for is_late in [true, false] {
     ask_for(tab, advice)
     spot = spot_of(tab, notice(advice.words))
@@ -275,23 +240,25 @@ fn expect_harmless(tab: BrowserTab, screen: Screen, words: Str) {
 test "on a screen of any shape, each notice is in sight, and over nothing that can be pressed" {
   set_time_limit(240s)
   screen = each((320, 568), (360, 640), (412, 785), (640, 360), (844, 390), (1280, 800))
-  tab = open_phone(screen, none)
+  tab = open_page(none, screen: screen, has_touch: true)
   tab.set_frame_rate(2)
   for advice in Advice.all {
-    open_scene(tab, after_first_look(advice.pins), :nothing)
+    load(tab, after_first_look(advice.pins))
+    settle_at_end(tab)
     tab.hover(yard_canvas())
     ask_for(tab, advice)
     expect_harmless(tab, screen, advice.words)
   }
 
-  open_scene(tab, game_in(:finished), :nothing)
+  load(tab, game_in(:finished))
+  settle_at_end(tab)
   tab.tap("Copy a challenge")
   wait(300ms)
   expect_harmless(tab, screen, "Copied. The link deals the same eight yards.")
 }
 
 fn with_five_pins_at_end(screen: Screen) -> BrowserTab {
-  tab = open_phone(screen, after_first_look(0))
+  tab = open_page(after_first_look(0), screen: screen, has_touch: true)
   for place in five_places { tap_yard(tab, place) }
   expect rows(tab).size == 5
   scroll_to_end(tab)
@@ -338,10 +305,11 @@ fn expect_in_place(tab: BrowserTab, before: [BoundingBox]) {
 test "on a screen of any shape, however it's scrolled, no control moves as pins come and go" {
   set_time_limit(480s)
   screen = each((320, 568), (360, 640), (390, 844), (465, 800), (700, 360), (1280, 600))
-  tab = open_phone(screen, none)
+  tab = open_page(none, screen: screen, has_touch: true)
   tab.set_frame_rate(2)
   for removal in Removal.all {
-    open_scene(tab, after_first_look(0), :nothing)
+    load(tab, after_first_look(0))
+    settle_at_end(tab)
     for _ in 0..5 {
       before = controls(tab)
       for key in ["right", "right", "p"] { tab.press(key) }

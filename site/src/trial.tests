@@ -1,9 +1,9 @@
 // These play trials on the page.
 import json
-import test_tabs { BrowserTab, css, open_blank_tab, open_tab, wait }
+import test_tabs { BrowserTab, css, wait }
 import ./helpers {
-  answer, pin_eye, press_main_button, resume, rows, saved_game, start_game, tap, weather_in,
-  yard_canvas,
+  answer, click_yard, is_in_sight, load, load_text, main_button, open_page, pin_eye,
+  press_main_button, rows, saved_game, shows_whole_yard, start_game, weather_in, yard_canvas,
 }
 import ./rules/game { Game }
 import ./rules/samples {
@@ -23,14 +23,13 @@ fn read_yard(tab: BrowserTab) {
 
 test "a trial that's all read climbs to the last step, and leaves the game's best alone" {
   set_time_limit(240s)
-  tab = resume(trial_after(""))
-  tab.set_frame_rate(10)
+  tab = open_page(trial_after(""))
   tab.store(:local, "fewest-scraps", "80")
   var seen = List<Text>(), buttons = List<Text>()
   for _ in 0..13 {
     seen.push("{heading(tab)} | {tab.texts(css(".tally"))[0]}")
     read_yard(tab)
-    buttons.append(tab.texts(css(".panel .primary")))
+    buttons.append(tab.texts(main_button()))
     press_main_button(tab)
   }
 
@@ -61,7 +60,7 @@ test "a trial that's all read climbs to the last step, and leaves the game's bes
 // Trial 10 begins with a calm yard, and the helpers' trial with two whirls.
 test "until its reveal, the page is the same for a calm yard as for any other" {
   [calm, whirling] =
-    [10, trial_number].map(number => resume(Game.new_trial(number))) else panic("two tabs")
+    [10, trial_number].map(number => open_page(Game.new_trial(number))) else panic("two tabs")
   expect weather_in(calm).eyes.is_empty() and not weather_in(whirling).eyes.is_empty()
   expect calm.screen() == whirling.screen()
   for tab in [calm, whirling] { tab.click("Nothing spins here") }
@@ -73,14 +72,14 @@ test "until its reveal, the page is the same for a calm yard as for any other" {
 
 test "a trial that's started after a link's game outlasts a reload and another link" {
   set_time_limit(120s)
-  tab = resume(game_in(:finished))
+  tab = open_page(game_in(:finished))
   tab.click("Find your limit")
   while saved_game(tab).cards.all(it => it.whirls == 0) {
     read_yard(tab)
     press_main_button(tab)
   }
 
-  for x in [200.0, 600.0] { tap(tab, at(x, 500.0)) }
+  for x in [200.0, 600.0] { click_yard(tab, at(x, 500.0)) }
   before = saved_game(tab)
   tab.reload()
   expect heading(tab).ends_with("Step 6 of 11 30 scraps") and rows(tab).size == 2
@@ -100,7 +99,7 @@ test "a trial that's started after a link's game outlasts a reload and another l
 }
 
 test "a trial can be started from a link's first screen, and abandoned for the first screen" {
-  tab = resume(game_in(:finished))
+  tab = open_page(game_in(:finished))
   tab.visit("/?wind=6")
   tab.click("Find your limit")
   tab.reload()
@@ -116,7 +115,7 @@ test "the end of a trial offers another, and the game" {
     ("Play the eight yards", "Yard 1 of 8 400 scraps"),
   )
 
-  tab = resume(trial_after("RRRRMMMMRMRM"))
+  tab = open_page(trial_after("RRRRMMMMRMRM"))
   expect tab.texts(css("h2")) == ["Your limit is step 5 50 scraps"]
   tab.click(label)
   expect heading(tab) == begun
@@ -124,17 +123,15 @@ test "the end of a trial offers another, and the game" {
 
 test "a saved trial whose step or marking has been altered is set aside" {
   (was, now) = each(("[5,6,7]", "[5,6,11]"), (`"points":200`, `"points":300`))
-  tab = resume(trial_after("RR"))
+  tab = open_page(trial_after("RR"))
   expect heading(tab) == "Yard 3 · Step 7 of 11 20 scraps"
-  tab.store(:session, "game", json.encode(saved_game(tab)).replace(was, now))
-  tab.reload()
+  load_text(tab, json.encode(saved_game(tab)).replace(was, now), "/")
   expect tab.is_visible("Start watching") and tab.stored_keys(:local).is_empty()
 }
 
 test "a game that was saved before there were trials goes on from its fourth yard" {
   tab = start_game()
-  tab.store(:session, "game", old_save)
-  tab.reload()
+  load_text(tab, old_save, "/?wind=5")
   expect heading(tab) == "Yard 4 of 8 80 scraps" and rows(tab) == ["1 counterclockwise"]
   answer(tab)
   tab.click("Next yard: 50 scraps")
@@ -146,11 +143,6 @@ const to_step_9 = "RRRRRMRMMMM"
 const to_step_6 = "RRMRMMRMMRM"
 const to_no_limit = "MMMMMMMMMMM"
 
-fn load(tab: BrowserTab, played: Game) {
-  tab.store(:session, "game", json.encode(played))
-  tab.reload()
-}
-
 fn see_end(tab: BrowserTab) {
   wait(1s)
   tab.click("See your limit")
@@ -158,7 +150,7 @@ fn see_end(tab: BrowserTab) {
 
 test "the record has the last ten trials that were finished, and the best however old" {
   set_time_limit(240s)
-  tab = resume(at_last_yard(to_step_9, 1))
+  tab = open_page(at_last_yard(to_step_9, 1))
   tab.click("Nothing spins here")
   for number in 2..=11 {
     load(tab, at_last_yard(to_step_6, number))
@@ -180,7 +172,7 @@ test "the record has the last ten trials that were finished, and the best howeve
 test "a trial is recorded at its last reveal, and no reload or copy of its tab adds it again" {
   set_time_limit(120s)
   played = at_last_yard(to_no_limit, 1)
-  (tab, duplicate) = (resume(played), resume(played))
+  (tab, duplicate) = (open_page(played), open_page(played))
   expect tab.stored(:local, "trials") is none
   tab.click("Nothing spins here")
   recorded = tab.stored(:local, "trials")
@@ -194,7 +186,7 @@ test "a trial is recorded at its last reveal, and no reload or copy of its tab a
 
 test "a trial that has been recorded can't be abandoned, but a link still offers its end" {
   set_time_limit(120s)
-  tab = resume(at_last_yard(to_step_6, 1))
+  tab = open_page(at_last_yard(to_step_6, 1))
   tab.click("Nothing spins here")
   tab.click("How to play")
   expect tab.is_visible("Back to the yard") and not tab.is_visible("Abandon this trial")
@@ -208,7 +200,7 @@ test "a trial that has been recorded can't be abandoned, but a link still offers
 
 test "trials in two tabs are both recorded, whichever ends first" {
   set_time_limit(120s)
-  (better, worse) = (resume(at_last_yard(to_step_9, 1)), resume(at_last_yard(to_step_6, 2)))
+  (better, worse) = (open_page(at_last_yard(to_step_9, 1)), open_page(at_last_yard(to_step_6, 2)))
   (order, listed) = each(([better, worse], "Step 6, Step 9"), ([worse, better], "Step 9, Step 6"))
   for tab in order { tab.click("Nothing spins here") }
   for tab in order {
@@ -218,7 +210,7 @@ test "trials in two tabs are both recorded, whichever ends first" {
 }
 
 test "a trial adds to a record that another tab has saved unheard" {
-  tab = resume(at_last_yard(to_step_6, 1))
+  tab = open_page(at_last_yard(to_step_6, 1))
   tab.store(:local, "trials", `{"recent": [{"number": 2, "limit": 8}], "best": 8}`, is_heard: false)
   tab.click("Nothing spins here")
   see_end(tab)
@@ -227,8 +219,7 @@ test "a trial adds to a record that another tab has saved unheard" {
 
 test "a damaged record of trials isn't shown, and gives way to a real one" {
   set_time_limit(120s)
-  tab = open_tab("/")
-  tab.set_frame_rate(10)
+  tab = open_page(none)
   tab.store(:local, "trials", each("gale", `{"recent": [], "best": 11}`))
   tab.reload()
   expect not tab.has_text(css(".panel"), "Your best limit")
@@ -239,7 +230,7 @@ test "a damaged record of trials isn't shown, and gives way to a real one" {
 }
 
 test "a game's last reveal leaves the record of trials alone" {
-  tab = resume(game_at(wind_number, 7))
+  tab = open_page(game_at(wind_number, 7))
   pin_eye(tab, weather_in(tab).eyes[0])
   press_main_button(tab)
   expect tab.stored_keys(:local) == ["fewest-scraps"]
@@ -247,19 +238,15 @@ test "a game's last reveal leaves the record of trials alone" {
 
 test "a trial can be played by touch, and each of its screens fits a phone" {
   set_time_limit(120s)
-  tab = open_blank_tab()
-  tab.add_touch_screen()
-  tab.set_frame_rate(10)
-  tab.resize(320, 600)
-  tab.visit("/")
+  screen = (320, 600)
+  tab = open_page(none, screen: screen, has_touch: true)
   (game_button, trial_button) =
     (tab.bounding_box("Start watching"), tab.bounding_box("Find your limit"))
-  expect trial_button.y + trial_button.height <= 600.0 and not trial_button.overlaps(game_button)
+  expect is_in_sight(trial_button, screen) and not trial_button.overlaps(game_button)
   expect not tab.overflows_horizontally(css("html"))
   tab.tap("Find your limit")
   wait(1s)
-  box = tab.bounding_box(yard_canvas())
-  expect box.y >= -1.0 and box.y + box.height <= 600.0
+  expect shows_whole_yard(tab, screen)
   tab.tap(yard_canvas())
   expect rows(tab) == ["1 clockwise"]
 
@@ -274,12 +261,12 @@ test "a trial can be played by touch, and each of its screens fits a phone" {
 
 test "random clicks and keys break nothing in a trial, or at its end" {
   set_time_limit(240s)
-  resume(trial_after(each("RRRRR", "RRRRMMMMRMRM"))).run_random_steps(30)
+  open_page(trial_after(each("RRRRR", "RRRRMMMMRMRM"))).run_random_steps(30)
 }
 
 test "a double click on the last yard's button stops at the trial's end" {
   set_time_limit(120s)
-  tab = resume(at_last_yard(to_step_6, 1))
+  tab = open_page(at_last_yard(to_step_6, 1))
   tab.click("Nothing spins here")
   wait(1s)
   tab.point_at("See your limit", each(30.0, 300.0), 10.0)

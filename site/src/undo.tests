@@ -1,9 +1,8 @@
 // These undo slips on the page.
-import json
-import test_tabs { BrowserTab, css, open_blank_tab }
+import test_tabs { BrowserTab, css }
 import ./helpers {
-  after_a_look, answer, head_at, point, press_main_button, resume, rows, saved_game, start_game,
-  stroke, tap, yard_canvas,
+  after_a_look, answer, click_yard, head_at, open_page, point, press_main_button, rows, saved_game,
+  start_game, stroke, yard_canvas,
 }
 import ./rules/pin { Pin }
 import ./rules/samples { at, game_at, meters, trial_after, wind_number }
@@ -16,7 +15,7 @@ fn pins(tab: BrowserTab) -> List<Pin> { saved_game(tab).pins }
 test "a pin that was reversed by mistake earns its full points after Undo" {
   set_time_limit(120s)
   tab = after_a_look()
-  for _ in 0..2 { tap(tab, meters(4.7, 14.5)) }
+  for _ in 0..2 { click_yard(tab, meters(4.7, 14.5)) }
   expect rows(tab) == ["1 counterclockwise"]
   tab.click("Undo")
   expect rows(tab) == ["1 clockwise"] and head_at(tab, meters(4.7, 14.5)) == :coral
@@ -26,9 +25,9 @@ test "a pin that was reversed by mistake earns its full points after Undo" {
 
 test "a pin that was dragged over the fence comes back with its place, spin and number" {
   set_time_limit(120s)
-  tab = resume(game_at(wind_number, 1))
+  tab = open_page(game_at(wind_number, 1))
   tab.click("counterclockwise")
-  for place in [meters(5.3, 8.1), meters(11.8, 15.0), meters(16.0, 3.0)] { tap(tab, place) }
+  for place in [meters(5.3, 8.1), meters(11.8, 15.0), meters(16.0, 3.0)] { click_yard(tab, place) }
   placed = pins(tab)
   stroke(tab, [meters(5.3, 8.1), meters(-0.4, 8.1)])
   expect pins(tab) == placed[1..]
@@ -67,16 +66,16 @@ test "a whole loop, a whole drag and a press of a pin's button are one thing eac
 test "a refused pin, a swipe, a look and choosing a spin don't count, and are left as they are" {
   set_time_limit(120s)
   tab = after_a_look()
-  for i in 1..=5 { tap(tab, at(140.0 * F64(i), 500.0)) }
+  for i in 1..=5 { click_yard(tab, at(140.0 * F64(i), 500.0)) }
   five = pins(tab)
-  tap(tab, at(840.0, 500.0))
+  click_yard(tab, at(840.0, 500.0))
   stroke(tab, [at(200.0, 800.0), at(600.0, 800.0)])
   tab.click("counterclockwise")
   tab.click("Look again")
   tab.click("Undo")
   expect pins(tab) == five[..4] and tab.attribute("counterclockwise", "aria-pressed") == "true"
   expect tab.texts(css(".looks small")) == ["1 left"]
-  tap(tab, at(500.0, 200.0))
+  click_yard(tab, at(500.0, 200.0))
   expect rows(tab).last() == "5 counterclockwise"
   tab.click("Undo")
   expect pins(tab) == five[..4]
@@ -84,7 +83,7 @@ test "a refused pin, a swipe, a look and choosing a spin don't count, and are le
 
 test "a drag that ends where it began is one thing, so undoing it doesn't cost the pin" {
   tab = start_game()
-  tap(tab, at(200.0, 200.0))
+  click_yard(tab, at(200.0, 200.0))
   stroke(tab, [at(200.0, 200.0), at(400.0, 400.0), at(200.0, 200.0)])
   tab.click("Undo")
   expect rows(tab) == ["1 clockwise"]
@@ -92,14 +91,14 @@ test "a drag that ends where it began is one thing, so undoing it doesn't cost t
 
 test "each press of Undo counts, however quick" {
   tab = start_game()
-  for i in 1..=3 { tap(tab, at(200.0 * F64(i), 500.0)) }
+  for i in 1..=3 { click_yard(tab, at(200.0 * F64(i), 500.0)) }
   tab.double_click("Undo")
   expect rows(tab) == ["1 clockwise"]
 }
 
 test "in a trial, the keys undo and leave the aim alone, and a reload keeps only the pins" {
   set_time_limit(120s)
-  tab = resume(trial_after(""))
+  tab = open_page(trial_after(""))
   for key in ["p", "right", "right", "right", "right", "p"] { tab.press(key) }
   both = pins(tab)
   tab.press("x")
@@ -119,7 +118,7 @@ test "in a trial, the keys undo and leave the aim alone, and a reload keeps only
 
 test "a held key undoes once, and none redoes or undoes behind the help" {
   tab = start_game()
-  for i in 1..=3 { tap(tab, at(200.0 * F64(i), 500.0)) }
+  for i in 1..=3 { click_yard(tab, at(200.0 * F64(i), 500.0)) }
   tab.key_down("u")
   tab.key_repeat("u")
   tab.key_up("u")
@@ -131,7 +130,7 @@ test "a held key undoes once, and none redoes or undoes behind the help" {
 
 test "undoing during a drag drops it, since the pin that's held may get another number" {
   tab = start_game()
-  for x in [200.0, 600.0] { tap(tab, at(x, 500.0)) }
+  for x in [200.0, 600.0] { click_yard(tab, at(x, 500.0)) }
   both = pins(tab)
   tab.click("Remove pin 1")
   point(tab, at(600.0, 500.0))
@@ -154,7 +153,7 @@ test "with nothing to take back, the key leaves a press alone" {
 test "nothing from an abandoned game can be undone in the next" {
   set_time_limit(120s)
   tab = after_a_look()
-  for x in [200.0, 600.0] { tap(tab, at(x, 500.0)) }
+  for x in [200.0, 600.0] { click_yard(tab, at(x, 500.0)) }
   tab.click("How to play")
   tab.click("Abandon this game")
   tab.click(each("Start watching", "Find your limit"))
@@ -164,7 +163,7 @@ test "nothing from an abandoned game can be undone in the next" {
 test "nothing from one yard can be undone in the next" {
   set_time_limit(120s)
   tab = start_game()
-  for x in [200.0, 600.0] { tap(tab, at(x, 500.0)) }
+  for x in [200.0, 600.0] { click_yard(tab, at(x, 500.0)) }
   expect tab.is_enabled("Undo")
   answer(tab)
   revealed = saved_game(tab)
@@ -176,9 +175,9 @@ test "nothing from one yard can be undone in the next" {
 
 test "going Back to a page can't undo what has been played since" {
   tab = start_game()
-  for x in [200.0, 600.0] { tap(tab, at(x, 500.0)) }
+  for x in [200.0, 600.0] { click_yard(tab, at(x, 500.0)) }
   tab.visit("/")
-  tap(tab, at(400.0, 200.0))
+  click_yard(tab, at(400.0, 200.0))
   tab.back()
   expect rows(tab).size == 3 and tab.is_disabled("Undo")
 }
@@ -186,18 +185,15 @@ test "going Back to a page can't undo what has been played since" {
 test "Undo works when the browser won't save the game" {
   tab = start_game()
   tab.set_storage_full(true)
-  for x in [200.0, 600.0] { tap(tab, at(x, 500.0)) }
+  for x in [200.0, 600.0] { click_yard(tab, at(x, 500.0)) }
   tab.click("Undo")
   expect rows(tab) == ["1 clockwise"] and tab.is_enabled("Undo")
 }
 
 test "on a phone, Undo fits in the row of the looks, and makes it no taller" {
   set_time_limit(120s)
-  tab = open_blank_tab()
-  tab.add_touch_screen()
+  tab = open_page(trial_after("RRRR"), has_touch: true)
   tab.set_frame_rate(2)
-  tab.store(:session, "game", json.encode(trial_after("RRRR")))
-  tab.visit("/")
   for (width, height) in [(320, 600), (360, 700), (390, 844), (641, 360), (844, 390)] {
     tab.resize(width, height)
     (undo, look) = (tab.bounding_box("Undo"), tab.bounding_box("Look again"))

@@ -33,6 +33,14 @@ pub fn game_at(number: Number, round: Round) -> Game {
   played
 }
 
+// The samples' course, played to its end with no pins.
+pub fn game_at_end() -> Game {
+  var played = game_at(wind_number, 7)
+  played.reveal()
+  played.go_on()
+  played
+}
+
 // A game in its last yard, with two pins, which has all the buttons of its stage.
 pub fn game_in(stage: Stage) -> Game {
   var played = game_at(wind_number, 7)

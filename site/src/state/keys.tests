@@ -1,5 +1,5 @@
-import test_tabs { BrowserTab, css, open_tab, wait }
-import ../helpers { eyes_in, head_at, rows, saved_game, start_game }
+import test_tabs { BrowserTab, css, wait }
+import ../helpers { eyes_in, head_at, open_page, rows, saved_game, start_game }
 import ../rules/samples { at }
 
 with test_tabs
@@ -66,8 +66,7 @@ fn tab_to(tab: BrowserTab, target: Str) {
 
 test "the keyboard alone can start a trial, play it to its end, and look back" {
   set_time_limit(240s)
-  tab = open_tab("/")
-  tab.set_frame_rate(10)
+  tab = open_page(none)
   tab_to(tab, "Find your limit")
   tab.press("enter")
   tab.press("p")

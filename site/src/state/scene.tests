@@ -1,15 +1,15 @@
 // These read the canvas back, and compare it with the yard that was dealt.
 import test_tabs { BrowserTab, css, open_blank_tab, wait }
 import ../helpers {
-  answer, paint_at, paint_for, pin_eye, pixel, press_main_button, resume, saved_game, start_game,
-  yard_canvas,
+  answer, open_page, paint_at, paint_for, pin_eye, pixel, press_main_button, saved_game, start_game,
+  tracks_switch, yard_canvas,
 }
 import ../rules/course
 import ../rules/game { Game }
 import ../rules/ground
 import ../rules/pin { Pin }
 import ../rules/ribbon
-import ../rules/samples { game_at, play_on, trial_after, wind_number }
+import ../rules/samples { game_at, game_at_end, play_on, trial_after, wind_number }
 import ../rules/scrap { Scrap }
 import ../rules/trial
 import ../rules/vector { Vector }
@@ -46,7 +46,7 @@ test "each look shows the scraps where the wind has them, and nothing gives the 
 test "every yard's look shows that yard's scraps, for all seven seconds" {
   set_time_limit(120s)
   round = each(0..8)
-  tab = resume(game_at(course.last_number, round))
+  tab = open_page(game_at(course.last_number, round))
   scraps = course.deal(course.last_number, round).scraps
   tab.click("Look again")
   var seen = Set<Int>(), latest = 0.0
@@ -63,10 +63,7 @@ test "every yard's look shows that yard's scraps, for all seven seconds" {
 }
 
 test "a new game shows its own first yard, whichever was being looked back at" {
-  var finished = game_at(wind_number, 7)
-  finished.reveal()
-  finished.go_on()
-  tab = resume(finished)
+  tab = open_page(game_at_end())
   tab.click("30 scraps, misread")
   tab.click("Play a new wind")
   wait(4s)
@@ -125,12 +122,12 @@ test "the reveal draws this yard's ribbons, and on request the scraps' tracks" {
     .filter(place => ground.holds(place, margin: 5.0))
   expect on_ribbons.size > 20 and on_ribbons.all(place => paint_at(tab, place) != :nothing)
 
-  tab.click("Show what the scraps told you")
+  tab.click(tracks_switch)
   wait(200ms)
   for it in yard.scraps[..40] { expect opacity_at(tab, it.place_at(0.5)) > 100 }
   press_main_button(tab)
   answer(tab)
-  expect not tab.is_checked("Show what the scraps told you")
+  expect not tab.is_checked(tracks_switch)
 }
 
 test "the reveal colors each whirl by its spin, marks each decoy, and ties a pin to its own eye" {
@@ -174,7 +171,7 @@ fn opacities_across(tab: BrowserTab) -> List<Int> {
 test "a trial's look shows each scrap for just its step's time, and the reveal just its track" {
   set_time_limit(120s)
   played = trial_after("RRRRRR")
-  tab = resume(played)
+  tab = open_page(played)
   scraps = trial.deal(played.number, played.round, 11).scraps
   tab.click("Look again")
   var seen = Set<Int>()
@@ -195,7 +192,7 @@ test "a trial's look shows each scrap for just its step's time, and the reveal j
 
   expect seen.size == 12
   answer(tab)
-  tab.click("Show what the scraps told you")
+  tab.click(tracks_switch)
   wait(200ms)
   for it in scraps {
     beyond = played.yard_in(played.round).weather.wind.carry(it.place_at(1.0), 0.2)
@@ -213,12 +210,6 @@ fn with_pins_in_the_way(take played: Game) -> Game {
   for it in on_eyes + on_tracks { expect pinned.change_pins(:add(it)) }
   expect pinned.reveal()
   pinned
-}
-
-fn on_a_phone(played: Game) -> BrowserTab {
-  tab = resume(played)
-  tab.resize(390, 844, pixel_ratio: 2.5)
-  tab
 }
 
 // Only a track is so near to pure straw, or to the hat's red. A pin's coral is greener than that.
@@ -245,15 +236,16 @@ test "on a phone at step 11, all 12 tracks show from end to end, and so does eac
     play_on(edit played, "MMMMM")
   }
 
-  tab = on_a_phone(played)
+  tab = open_page(played)
+  tab.resize(390, 844, pixel_ratio: 2.5)
   if is_looking_back { tab.click("Yard {round + 1}, step 11, misread") }
-  tab.click("Show what the scraps told you")
+  tab.click(tracks_switch)
   wait(2s)
   for it in yard.scraps { expect shows_whole_track(tab, it) }
   for eye in yard.weather.eyes { expect paint_at(tab, eye.place) == paint_for(eye.spin) }
 
   // With the switch off again, the pins are back on top.
-  tab.click("Show what the scraps told you")
+  tab.click(tracks_switch)
   wait(200ms)
   for eye in yard.weather.eyes {
     expect paint_at(tab, eye.place + Vector { x: -17.0 }) == paint_for(eye.spin.reversed())
@@ -264,8 +256,9 @@ test "on a phone, each eye shows its spin between hundreds of tracks, and hides 
   set_time_limit(240s)
   played = with_pins_in_the_way(game_at(wind_number, each(0, 1)))
   yard = played.yard_in(played.round)
-  tab = on_a_phone(played)
-  tab.click("Show what the scraps told you")
+  tab = open_page(played)
+  tab.resize(390, 844, pixel_ratio: 2.5)
+  tab.click(tracks_switch)
   wait(2s)
   for eye in yard.weather.eyes {
     near = yard.scraps.filter(it => it.place_at(0.5).distance_to(eye.place) < 60.0)

@@ -1,6 +1,7 @@
 import test_tabs { BrowserTab, css, wait }
 import ../helpers {
-  after_a_look, head_at, pixel, point, rows, saved_game, start_game, stroke, tap, yard_canvas,
+  after_a_look, click_yard, head_at, pixel, point, rows, saved_game, start_game, stroke,
+  yard_canvas,
 }
 import ../rules/samples { at }
 
@@ -8,12 +9,12 @@ with test_tabs
 
 test "a tap places a pin with the chosen spin, and another reverses it" {
   tab = after_a_look()
-  tap(tab, at(200.0, 700.0))
+  click_yard(tab, at(200.0, 700.0))
   tab.click("counterclockwise")
-  tap(tab, at(800.0, 300.0))
+  click_yard(tab, at(800.0, 300.0))
   expect rows(tab) == ["1 clockwise", "2 counterclockwise"]
   expect head_at(tab, at(200.0, 700.0)) == :coral and head_at(tab, at(800.0, 300.0)) == :teal
-  tap(tab, at(205.0, 705.0))
+  click_yard(tab, at(205.0, 705.0))
   tab.click("Reverse pin 2")
   expect rows(tab) == ["1 counterclockwise", "2 clockwise"]
   tab.click("Remove pin 1")
@@ -32,7 +33,7 @@ test "a loop places a pin at its center, and a swipe only gets advice" {
 
 test "a pin follows a drag, and is taken out over the fence" {
   tab = after_a_look()
-  tap(tab, at(200.0, 200.0))
+  click_yard(tab, at(200.0, 200.0))
   point(tab, at(200.0, 200.0))
   tab.pointer_down()
   point(tab, at(600.0, 500.0))
@@ -45,7 +46,7 @@ test "a pin follows a drag, and is taken out over the fence" {
 
 test "a second finger is ignored, and an interrupted drag puts the pin back" {
   tab = after_a_look()
-  tap(tab, at(200.0, 200.0))
+  click_yard(tab, at(200.0, 200.0))
   (from, to) = (pixel(tab, at(200.0, 200.0)), pixel(tab, at(600.0, 500.0)))
   tab.finger_down(yard_canvas(), from.x, from.y)
   tab.finger_down(yard_canvas(), 50.0, 500.0, finger: 2)
@@ -58,21 +59,21 @@ test "a second finger is ignored, and an interrupted drag puts the pin back" {
 
 test "a sixth pin is refused, with a reason" {
   tab = start_game()
-  for i in 1..=6 { tap(tab, at(140.0 * F64(i), 500.0)) }
+  for i in 1..=6 { click_yard(tab, at(140.0 * F64(i), 500.0)) }
   expect rows(tab).size == 5
   expect tab.is_visible("You have only 5 pins. Move one, or take one out.")
 }
 
 test "a reload keeps the pins, and gives no looks back" {
   tab = start_game()
-  tap(tab, at(200.0, 200.0))
+  click_yard(tab, at(200.0, 200.0))
   tab.reload()
   expect rows(tab) == ["1 clockwise"] and tab.texts(css(".looks small")) == ["2 left"]
 }
 
 test "a press that's held while the game is abandoned does nothing to the new game" {
   tab = after_a_look()
-  tap(tab, at(200.0, 200.0))
+  click_yard(tab, at(200.0, 200.0))
 
   // One press drags the pin over the fence, and the other is a tap on bare ground.
   (from, to) = each((at(200.0, 200.0), at(1020.0, 500.0)), (at(600.0, 600.0), at(600.0, 600.0)))
@@ -85,13 +86,13 @@ test "a press that's held while the game is abandoned does nothing to the new ga
   wait(8s)
   tab.pointer_up()
   expect rows(tab).is_empty()
-  tap(tab, at(300.0, 300.0))
+  click_yard(tab, at(300.0, 300.0))
   expect head_at(tab, at(300.0, 300.0)) == :coral
 }
 
 test "a drag goes on when the browser rejects a palm that's resting on the yard" {
   tab = after_a_look()
-  tap(tab, at(200.0, 200.0))
+  click_yard(tab, at(200.0, 200.0))
   point(tab, at(200.0, 200.0))
   tab.pointer_down()
   tab.finger_down(yard_canvas(), 600.0, 600.0)
@@ -128,7 +129,7 @@ test "whatever another pointer does, a loop places the pin that it would have" {
 
 test "a double click takes out one pin, and not the next as well" {
   tab = start_game()
-  for i in 1..=3 { tap(tab, at(200.0 * F64(i), 500.0)) }
+  for i in 1..=3 { click_yard(tab, at(200.0 * F64(i), 500.0)) }
   tab.double_click("Remove pin 1")
   expect rows(tab).size == 2
 }

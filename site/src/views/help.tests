@@ -1,11 +1,11 @@
-import test_tabs { css, open_blank_tab, open_tab, role }
+import test_tabs { css, role }
+import ../helpers { is_in_sight, open_page }
 
 with test_tabs
 
 test "the help says which key places a pin, on a laptop that's zoomed in" {
   set_time_limit(120s)
-  tab = open_tab("/")
-  tab.resize(640, 360)
+  tab = open_page(none, screen: (640, 360))
   tab.click("How to play")
   expect tab.is_visible("Place or reverse a pin")
 }
@@ -13,15 +13,14 @@ test "the help says which key places a pin, on a laptop that's zoomed in" {
 test "the help lists every key, and fits, in a window of any width" {
   set_time_limit(120s)
   width = each(320, 700, 1280)
-  tab = open_tab("/")
-  tab.resize(width, 600)
+  tab = open_page(none, screen: (width, 600))
   tab.click("How to play")
   for command in keys.commands { expect tab.is_visible(command.label) }
   expect not tab.overflows_horizontally(role(:dialog))
 }
 
 test "the help explains Undo, and lists both of its keys" {
-  tab = open_tab("/")
+  tab = open_page(none)
   tab.click("How to play")
   expect tab.has_text(role(:dialog), "Undo takes back your last change to the pins")
   listed = tab.texts(css(".keys dl")).join("")
@@ -30,20 +29,15 @@ test "the help explains Undo, and lists both of its keys" {
 
 test "a phone's help leaves the keys out" {
   set_time_limit(120s)
-  tab = open_blank_tab()
-  tab.add_touch_screen()
-  tab.resize(390, 800)
-  tab.visit("/")
+  tab = open_page(none, screen: (390, 800), has_touch: true)
   tab.click("How to play")
   expect tab.is_visible("How to read the wind") and not tab.is_visible("Place or reverse a pin")
 }
 
 test "the help explains the trial, with its button still in sight" {
-  tab = open_tab("/")
-  tab.resize(1280, 600)
+  tab = open_page(none, screen: (1280, 600))
   tab.click("How to play")
-  button = tab.bounding_box("Back to the yard")
-  expect button.y + button.height <= 600.0
+  expect is_in_sight(tab.bounding_box("Back to the yard"), (1280, 600))
   for words in [
     "There are 11 steps",
     "start at step 5",

@@ -1,6 +1,7 @@
 import test_tabs { css, wait }
 import ../helpers {
-  answer, eyes_in, head_at, paint_at, paint_for, pin_eye, press_main_button, rows, start_game, tap,
+  answer, click_yard, eyes_in, head_at, load_text, paint_at, paint_for, pin_eye, press_main_button,
+  rows, start_game,
 }
 import ../rules/course
 import ../rules/samples { at, wind_number }
@@ -18,7 +19,7 @@ test "every pin and whirl is accounted for, and the points add up over the yards
   tab.click("Next yard: 240 scraps")
 
   [missed, found] = eyes_in(1) else panic("the second yard has two whirls")
-  tap(tab, course.deal(wind_number, 1).weather.bends[0].place)
+  click_yard(tab, course.deal(wind_number, 1).weather.bends[0].place)
   pin_eye(tab, Eye { ..found, spin: found.spin.reversed() }, off_by: at(15.0, 0.0))
   answer(tab)
   expect rows(tab) == [
@@ -45,7 +46,7 @@ test "the reveal marks the eye where it is, and pins can't be changed after it" 
   expect paint_at(tab, eye.place) == :nothing
   answer(tab)
   expect paint_at(tab, eye.place) == paint_for(eye.spin)
-  tap(tab, eye.place + at(80.0, 0.0))
+  click_yard(tab, eye.place + at(80.0, 0.0))
   expect head_at(tab, eye.place + at(80.0, 0.0)) == paint_for(eye.spin)
   tab.reload()
   expect rows(tab) == ["1 Whirl A 1.6 m from the eye +56", "This yard 56 of 100"]
@@ -80,8 +81,7 @@ test "a saved card that claims a whirl which its yard lacks isn't shown" {
   tab.reload()
   expect rows(tab) == ["1 Whirl A 0.0 m from the eye +100", "This yard 100 of 100"]
   saved = tab.stored(:session, "game") else panic("the game wasn't saved")
-  tab.store(:session, "game", saved.replace(`"whirl":0`, `"whirl":2`))
-  tab.reload()
+  load_text(tab, saved.replace(`"whirl":0`, `"whirl":2`), "/?wind=5")
   expect rows(tab).is_empty()
   tab.click("Start watching")
   expect tab.texts(css("h2")) == ["400 scraps"] and tab.texts(css(".points")) == ["0 points"]

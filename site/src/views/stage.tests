@@ -1,40 +1,29 @@
-import test_tabs { BrowserTab, css, open_blank_tab, role, wait }
-import ../helpers { resume, rows, saved_game, start_game, yard_canvas }
+import test_tabs { css, role, wait }
+import ../helpers { load, open_page, rows, saved_game, shows_whole_yard, start_game, yard_canvas }
 import ../rules/samples { game_at, wind_number }
 
 with test_tabs
 
-fn shows_whole_yard(tab: BrowserTab, width: Int, height: Int) -> Bool {
-  box = tab.bounding_box(yard_canvas())
-  min(box.x, box.y) >= -1.0
-    and box.x + box.width <= F64(width + 1)
-    and box.y + box.height <= F64(height + 1)
-}
-
 test "a small phone that's held sideways shows the whole yard" {
-  tab = open_blank_tab()
-  tab.set_frame_rate(10)
-  tab.resize(640, 360)
-  tab.visit("/")
+  tab = open_page(none, screen: (640, 360))
   tab.click("Start watching")
   wait(500ms)
-  expect shows_whole_yard(tab, 640, 360)
+  expect shows_whole_yard(tab, (640, 360))
 }
 
 // The widths are on both sides of each one at which the layout changes.
 test "in a window of any shape, a look begins with all of a large, square yard in sight" {
   set_time_limit(120s)
-  tab = open_blank_tab()
+  tab = open_page(none)
   tab.set_frame_rate(2)
   for width in [320, 640, 641, 896, 897, 1600] {
     for height in [280, 500, 660, 1000] {
       tab.resize(width, height)
-      tab.store(:session, "game", none)
-      tab.visit("/")
+      load(tab, none)
       tab.click("Start watching")
       wait(500ms)
       box = tab.bounding_box(yard_canvas())
-      expect shows_whole_yard(tab, width, height) and not tab.overflows_horizontally(css("html"))
+      expect shows_whole_yard(tab, (width, height)) and not tab.overflows_horizontally(css("html"))
       expect box.width.is_near(box.height, 1.0) and box.width >= 0.45 * F64(min(width, height))
     }
   }
@@ -60,7 +49,7 @@ test "no double click on a button goes on to press the yard" {
     (7, ["Nothing spins here", "See how little you need", "Play a new wind"]),
   )
 
-  tab = resume(game_at(wind_number, yards_played))
+  tab = open_page(game_at(wind_number, yards_played))
   tab.resize(380, 380)
   for label in labels[..labels.size - 1] {
     tab.click(label)

@@ -1,7 +1,7 @@
 import test_tabs { BoundingBox, BrowserTab, css, wait }
 import ../helpers {
-  answer, eyes_in, paint_at, paint_for, paint_of, pin_eye, press_main_button, resume, rows,
-  start_game,
+  answer, eyes_in, load_text, open_page, paint_at, paint_for, paint_of, pin_eye, press_main_button,
+  rows, start_game,
 }
 import ../rules/pin { Pin }
 import ../rules/samples { game_at, wind_number }
@@ -83,7 +83,7 @@ test "a double click on the last yard's button doesn't throw the results away" {
   }
 
   played.reveal()
-  tab = resume(played)
+  tab = open_page(played)
   wait(1s)
   button = tab.bounding_box("See how little you need")
   tab.point_at("See how little you need", 30.0, 10.0)
@@ -104,7 +104,7 @@ test "a worse game leaves the record alone" {
 
 test "tabs that play at once keep the best of their records, whichever answers last" {
   set_time_limit(120s)
-  (better, worse) = (resume(game_at(wind_number, 7)), resume(game_at(wind_number, 6)))
+  (better, worse) = (open_page(game_at(wind_number, 7)), open_page(game_at(wind_number, 6)))
   pin_eye(better, eyes_in(7)[0])
   pin_eye(worse, eyes_in(6)[0])
   for tab in each([better, worse], [worse, better]) { press_main_button(tab) }
@@ -128,8 +128,8 @@ test "a record that no game could set isn't shown, and gives way to a real one" 
 
 test "a broken link or a damaged save still gives a game" {
   tab = start_game()
-  tab.store(:session, "game", `{"number": 5, "round": 7}`)
-  tab.visit("/?wind={each("0", "gale", "99999999999999999999")}")
+  number = each("0", "gale", "99999999999999999999")
+  load_text(tab, `{"number": 5, "round": 7}`, "/?wind={number}")
   expect not tab.has_text(css(".panel"), "This link")
   tab.click("Start watching")
   expect tab.texts(css("h2")) == ["400 scraps"]

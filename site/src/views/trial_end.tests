@@ -1,5 +1,5 @@
 import test_tabs { BrowserTab, css, wait }
-import ../helpers { paint_at, paint_for, resume, rows }
+import ../helpers { open_page, paint_at, paint_for, rows, tracks_switch }
 import ../rules/pin { Pin }
 import ../rules/samples { at, play_on, trial_after, trial_number }
 import ../rules/trial
@@ -18,7 +18,7 @@ fn fooled_by_a_bend() -> Game {
 
 test "the end draws each yard at its step, read or misread, and marks the limit" {
   set_time_limit(120s)
-  tab = resume(fooled_by_a_bend())
+  tab = open_page(fooled_by_a_bend())
   expect tab.texts(css("h2")) == ["Your limit is step 5 50 scraps"]
   expect tab.texts(css(".path .limit")) == ["5"]
   (lines, stops) = (tab.bounding_boxes(css(".step text")), tab.bounding_boxes(css(".stop")))
@@ -40,14 +40,14 @@ test "the end draws each yard at its step, read or misread, and marks the limit"
 test "any yard of a trial can be seen again, at the step where it was played" {
   set_time_limit(120s)
   played = fooled_by_a_bend()
-  tab = resume(played)
+  tab = open_page(played)
   expect tab.texts(css(".gallery .read")) == ["1", "2", "4", "7", "9", "12"]
   tab.click("Yard 10, step 6, calm, misread")
   expect tab.is_visible("Yard 10 was at step 6 (30 scraps).")
   expect rows(tab) == ["1 Stray The wind only bends here −30", "This yard −30 of 100"]
 
   tab.click("Yard 3, step 7, misread")
-  tab.click("Show what the scraps told you")
+  tab.click(tracks_switch)
   wait(2s)
   dealt = trial.deal(played.number, 2, 7)
   expect rows(tab).last() == "This yard 0 of 300"
@@ -58,13 +58,13 @@ test "any yard of a trial can be seen again, at the step where it was played" {
 fn slip_counts(tab: BrowserTab) -> List<Text> { tab.texts(css(".slips dd")) }
 
 test "with no pin ever placed, every whirl is counted as missed and nothing else is" {
-  tab = resume(trial_after("MMMMMMMMMMMM"))
+  tab = open_page(trial_after("MMMMMMMMMMMM"))
   expect tab.texts(css("h2")) == ["No limit yet"] and slip_counts(tab) == ["27", "0", "0", "0", "0"]
 }
 
 test "a pin on a calm yard's bend is counted as a stray at a bend" {
   // The other yards that were misread have 3, 2, 3, 1, 2 and 2 whirls.
-  expect slip_counts(resume(fooled_by_a_bend())) == ["13", "0", "1", "0", "0"]
+  expect slip_counts(open_page(fooled_by_a_bend())) == ["13", "0", "1", "0", "0"]
 }
 
 // Every kind of slip is made a different number of times.
@@ -93,7 +93,7 @@ fn slipping_everywhere() -> Game {
 
 test "what fooled the player is counted as the reveals tell it" {
   set_time_limit(120s)
-  tab = resume(slipping_everywhere())
+  tab = open_page(slipping_everywhere())
   var told = List<Text>()
   for position in 1..=13 {
     tab.click(css(".gallery button:nth-child({position})"))

@@ -1,5 +1,5 @@
 import test_tabs { css, wait }
-import ../helpers { resume, rows, saved_game }
+import ../helpers { open_page, press_main_button, rows, saved_game }
 import ../rules/game { Stage }
 import ../rules/samples { game_at, game_in, wind_number }
 
@@ -7,9 +7,9 @@ with test_tabs
 
 test "the main button on a friend's link doesn't throw away the game that's under way" {
   played = game_at(wind_number, 6)
-  tab = resume(played)
+  tab = open_page(played)
   tab.visit("/?wind=6")
-  tab.click(css(".panel .primary"))
+  press_main_button(tab)
   expect saved_game(tab) == played
 }
 
@@ -17,7 +17,7 @@ test "at any address, only a button that says Abandon gives up a game that's und
   set_time_limit(120s)
   played = game_in(each(Stage.guessing, :revealed))
   address = each("/", "/?wind=6", "/?wind=gale")
-  tab = resume(played)
+  tab = open_page(played)
   tab.visit(address)
   wait(1s)
   labels = tab.texts(css(".panel > button, .onward button"))
@@ -31,7 +31,7 @@ test "at any address, only a button that says Abandon gives up a game that's und
 }
 
 test "someone with a game under way can go back to it, or give it up for the link" {
-  tab = resume(game_in(:guessing))
+  tab = open_page(game_in(:guessing))
   tab.visit("/?wind=6")
   expect tab.is_visible("You have another game under way in this tab, at yard 8.")
   tab.click("Back to your game")
@@ -42,7 +42,7 @@ test "someone with a game under way can go back to it, or give it up for the lin
 }
 
 test "a game that's over doesn't hold up a link" {
-  tab = resume(game_in(:finished))
+  tab = open_page(game_in(:finished))
   tab.visit("/?wind=6")
   tab.click("Start watching")
   expect saved_game(tab).number == 6
