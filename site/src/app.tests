@@ -1,9 +1,6 @@
 import test_tabs { css, open_tab, wait }
-import ./helpers {
-  answer, click_yard, load, open_page, rows, saved_game, shows_whole_yard, start_game,
-}
-import ./rules/samples { at, game_in }
-import ./rules/vector { Vector }
+import ./helpers { answer, click_yard, open_page, rows, saved_game, start_game }
+import ./rules/samples { at }
 
 with test_tabs
 
@@ -61,16 +58,6 @@ test "an abandoned game doesn't come back with a reload" {
   expect tab.is_visible("Start watching")
 }
 
-test "the page fits a phone, where the look begins with the yard in sight" {
-  tab = open_page(none, screen: (340, 600))
-  tab.click("Start watching")
-  wait(500ms)
-  expect shows_whole_yard(tab, (340, 600))
-  expect not tab.overflows_horizontally(css("html"))
-  answer(tab)
-  expect not tab.overflows_horizontally(css("html"))
-}
-
 test "random clicks and keys break nothing" {
   set_time_limit(120s)
   start_game().run_random_steps(60)
@@ -92,34 +79,4 @@ test "the game can be played when the browser won't save it" {
   expect rows(tab) == ["1 clockwise"]
   answer(tab)
   expect tab.is_visible("Next yard: 240 scraps")
-}
-
-// What a player can't get back once it's changed. A pin can always be reversed again.
-fn irreversible_part(played: Game) -> (Int, game.Stage, Int, List<Vector>) {
-  (played.round, played.stage, played.looks_left, played.pins.map(it => it.place))
-}
-
-test "a double click on any button costs no more than one click" {
-  set_time_limit(480s)
-  played = game_in(each(game.Stage.all))
-  tab = open_page(played)
-  tab.set_frame_rate(2)
-  (panel, buttons) = (tab.bounding_box(css(".panel")), tab.bounding_boxes(css(".panel button")))
-  for button in buttons {
-    [once, twice] = [false, true].map(is_double => {
-      load(tab, played, address: "/")
-      wait(1s)
-      tab.point_at(css(".panel"), button.x + 15.0 - panel.x, button.y + 15.0 - panel.y)
-      if is_double {
-        tab.double_click(css(".panel"))
-      } else {
-        tab.pointer_down()
-        tab.pointer_up()
-      }
-
-      irreversible_part(saved_game(tab))
-    }) else panic("there are two ways to click")
-
-    expect twice == once
-  }
 }

@@ -167,3 +167,15 @@ pub fn head_at(tab: BrowserTab, place: Vector) -> Paint {
   wait(200ms)
   paint_at(tab, place + at(-9.0, 0.0))
 }
+
+pub fn scroll_to_end(tab: BrowserTab) {
+  tab.scroll_by(css(".panel"), 0.0, 2000.0)
+  wait(200ms)
+}
+
+// Lets the main button become ready, and the page come to rest at its end.
+pub fn settle_at_end(tab: BrowserTab) {
+  wait(1s)
+  scroll_to_end(tab)
+  wait(1s)
+}

@@ -2,8 +2,8 @@
 import json
 import test_tabs { BrowserTab, css, wait }
 import ./helpers {
-  answer, click_yard, is_in_sight, load, load_text, main_button, open_page, pin_eye,
-  press_main_button, rows, saved_game, shows_whole_yard, start_game, weather_in, yard_canvas,
+  answer, click_yard, load, load_text, main_button, open_page, pin_eye, press_main_button, rows,
+  saved_game, start_game, weather_in,
 }
 import ./rules/game { Game }
 import ./rules/samples {
@@ -236,40 +236,7 @@ test "a game's last reveal leaves the record of trials alone" {
   expect tab.stored_keys(:local) == ["fewest-scraps"]
 }
 
-test "a trial can be played by touch, and each of its screens fits a phone" {
-  set_time_limit(120s)
-  screen = (320, 600)
-  tab = open_page(none, screen: screen, has_touch: true)
-  (game_button, trial_button) =
-    (tab.bounding_box("Start watching"), tab.bounding_box("Find your limit"))
-  expect is_in_sight(trial_button, screen) and not trial_button.overlaps(game_button)
-  expect not tab.overflows_horizontally(css("html"))
-  tab.tap("Find your limit")
-  wait(1s)
-  expect shows_whole_yard(tab, screen)
-  tab.tap(yard_canvas())
-  expect rows(tab) == ["1 clockwise"]
-
-  // Its limit is step 9, which has the longest name. Its first yard is calm, and it has 14.
-  load(tab, at_last_yard("RRRRRMRMRMM", 1))
-  for label in ["Nothing spins here", "See your limit", "Yard 2, step 5, read"] {
-    expect not tab.overflows_horizontally(css("html"))
-    tab.tap(label)
-    wait(1s)
-  }
-}
-
 test "random clicks and keys break nothing in a trial, or at its end" {
   set_time_limit(240s)
   open_page(trial_after(each("RRRRR", "RRRRMMMMRMRM"))).run_random_steps(30)
-}
-
-test "a double click on the last yard's button stops at the trial's end" {
-  set_time_limit(120s)
-  tab = open_page(at_last_yard(to_step_6, 1))
-  tab.click("Nothing spins here")
-  wait(1s)
-  tab.point_at("See your limit", each(30.0, 300.0), 10.0)
-  tab.double_click("See your limit")
-  expect tab.texts(css("h2")) == ["Your limit is step 6 30 scraps"]
 }

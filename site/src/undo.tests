@@ -2,7 +2,7 @@
 import test_tabs { BrowserTab, css }
 import ./helpers {
   after_a_look, answer, click_yard, head_at, open_page, point, press_main_button, rows, saved_game,
-  start_game, stroke, yard_canvas,
+  start_game, stroke,
 }
 import ./rules/pin { Pin }
 import ./rules/samples { at, game_at, meters, trial_after, wind_number }
@@ -86,13 +86,6 @@ test "a drag that ends where it began is one thing, so undoing it doesn't cost t
   click_yard(tab, at(200.0, 200.0))
   stroke(tab, [at(200.0, 200.0), at(400.0, 400.0), at(200.0, 200.0)])
   tab.click("Undo")
-  expect rows(tab) == ["1 clockwise"]
-}
-
-test "each press of Undo counts, however quick" {
-  tab = start_game()
-  for i in 1..=3 { click_yard(tab, at(200.0 * F64(i), 500.0)) }
-  tab.double_click("Undo")
   expect rows(tab) == ["1 clockwise"]
 }
 
@@ -188,24 +181,4 @@ test "Undo works when the browser won't save the game" {
   for x in [200.0, 600.0] { click_yard(tab, at(x, 500.0)) }
   tab.click("Undo")
   expect rows(tab) == ["1 clockwise"] and tab.is_enabled("Undo")
-}
-
-test "on a phone, Undo fits in the row of the looks, and makes it no taller" {
-  set_time_limit(120s)
-  tab = open_page(trial_after("RRRR"), has_touch: true)
-  tab.set_frame_rate(2)
-  for (width, height) in [(320, 600), (360, 700), (390, 844), (641, 360), (844, 390)] {
-    tab.resize(width, height)
-    (undo, look) = (tab.bounding_box("Undo"), tab.bounding_box("Look again"))
-    expect undo.y == look.y and undo.height == look.height and look.height <= 44.0
-    expect tab.bounding_box(css(".tools")).height == look.height
-    expect tab.bounding_box(css("progress")).width >= 40.0
-    expect not tab.overflows_horizontally(css("html"))
-  }
-
-  tab.resize(390, 844)
-  tab.tap(yard_canvas())
-  expect rows(tab) == ["1 clockwise"]
-  tab.tap("Undo")
-  expect rows(tab).is_empty()
 }

@@ -93,3 +93,18 @@ pub fn at_last_yard(letters: Str, number: Int) -> Game {
 
 // The release before trials wrote this, in the fourth yard of a game.
 pub const old_save = `{"number":5,"round":3,"stage":"guessing","looks_left":2,"pins":[{"place":{"x":208,"y":314},"spin":"counterclockwise"}],"cards":[{"whirls":1,"marks":[{"pin":{"place":{"x":237,"y":727},"spin":"clockwise"},"hit":{"whirl":0,"decimeters":0,"is_spin_right":true},"points":100}],"points":100},{"whirls":2,"marks":[{"pin":{"place":{"x":263,"y":407},"spin":"counterclockwise"},"hit":{"whirl":0,"decimeters":0,"is_spin_right":true},"points":100},{"pin":{"place":{"x":589,"y":749},"spin":"counterclockwise"},"hit":{"whirl":1,"decimeters":0,"is_spin_right":true},"points":100}],"points":200},{"whirls":0,"marks":[],"points":100}]}`
+
+pub const five_places: List<Vector> = [
+  meters(3.0, 3.0), meters(8.0, 3.0), meters(13.0, 3.0), meters(17.0, 6.0), meters(17.0, 12.0),
+]
+
+// The first yard once its first look is over, with this many pins.
+pub fn after_first_look(pins: Int) -> Game {
+  var played = Game(wind_number)
+  expect played.take_look()
+  for place in five_places[..pins] {
+    expect played.change_pins(:add(Pin { place, spin: :clockwise }))
+  }
+
+  played
+}

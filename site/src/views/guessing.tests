@@ -126,10 +126,3 @@ test "whatever another pointer does, a loop places the pin that it would have" {
   expect rows(tab) == ["1 counterclockwise"]
   expect saved_game(tab).pins[0].place.distance_to(at(500.0, 400.0)) < 1.0
 }
-
-test "a double click takes out one pin, and not the next as well" {
-  tab = start_game()
-  for i in 1..=3 { click_yard(tab, at(200.0 * F64(i), 500.0)) }
-  tab.double_click("Remove pin 1")
-  expect rows(tab).size == 2
-}

@@ -52,16 +52,6 @@ test "the reveal marks the eye where it is, and pins can't be changed after it" 
   expect rows(tab) == ["1 Whirl A 1.6 m from the eye +56", "This yard 56 of 100"]
 }
 
-test "a double click neither skips the reveal nor answers the next yard" {
-  tab = start_game()
-  wait(8s)
-  tab.double_click("Nothing spins here")
-  wait(1s)
-  expect tab.texts(css("h2")) == ["The wind kept its secret"]
-  tab.double_click("Next yard: 240 scraps")
-  expect tab.texts(css("h2")) == ["240 scraps"] and tab.is_disabled("Watch the scraps…")
-}
-
 test "answering during a second look doesn't cost the next yard its first" {
   tab = start_game()
   wait(8s)

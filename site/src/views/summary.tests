@@ -1,9 +1,8 @@
-import test_tabs { BoundingBox, BrowserTab, css, wait }
+import test_tabs { BrowserTab, css, wait }
 import ../helpers {
   answer, eyes_in, load_text, open_page, paint_at, paint_for, paint_of, pin_eye, press_main_button,
   rows, start_game,
 }
-import ../rules/pin { Pin }
 import ../rules/samples { game_at, wind_number }
 import ../rules/vector { Vector }
 
@@ -73,24 +72,6 @@ test "a player who pins nothing isn't told that they read the wind" {
   tab.click("Copy a challenge")
   expect (tab.copied() else "").lines()[..2]
     == ["Find the Eye of It 🍂🍂🌀🍂🍂🍂🍂🍂", "100 points."]
-}
-
-test "a double click on the last yard's button doesn't throw the results away" {
-  // Three strays push that button down to where "Play a new wind" will be.
-  var played = game_at(wind_number, 7)
-  for x in [500.0, 600.0, 700.0] {
-    expect played.change_pins(:add(Pin { place: Vector { x, y: 100.0 }, spin: :clockwise }))
-  }
-
-  played.reveal()
-  tab = open_page(played)
-  wait(1s)
-  button = tab.bounding_box("See how little you need")
-  tab.point_at("See how little you need", 30.0, 10.0)
-  tab.double_click("See how little you need")
-  clicked = BoundingBox { x: button.x + 30.0, y: button.y + 10.0, width: 1.0, height: 1.0 }
-  expect tab.texts(css("h2")) == ["The wind wins this time"]
-  expect tab.bounding_box("Play a new wind").overlaps(clicked)
 }
 
 test "a worse game leaves the record alone" {

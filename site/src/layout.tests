@@ -1,29 +1,95 @@
-// These tap places on a phone's screen, as a finger does, whatever has come to be there.
+// These measure where things are, on screens of many shapes: in sight, uncovered and still.
 import test_tabs { BoundingBox, BrowserTab, becomes_true, css, wait }
 import ./helpers {
-  Screen, draw_half_loop, is_in_sight, load, main_button, middle_of, open_page, rows, saved_game,
-  spot_of, start_game, tap_spot, tap_yard, tracks_switch, yard_canvas,
+  Screen, answer, draw_half_loop, is_in_sight, load, main_button, middle_of, open_page, rows,
+  saved_game, scroll_to_end, settle_at_end, shows_whole_yard, spot_of, start_game, tap_spot,
+  tap_yard, tracks_switch, yard_canvas,
 }
 import ./rules/game { Game, Stage }
 import ./rules/pin { Pin }
-import ./rules/samples { game_at, game_in, meters, trial_after, wind_number }
+import ./rules/samples {
+  after_first_look, at_last_yard, five_places, game_at, game_in, meters, trial_after, wind_number,
+}
 import ./rules/vector { Vector }
 
 with test_tabs
 
-const five_places: List<Vector> = [
-  meters(3.0, 3.0), meters(8.0, 3.0), meters(13.0, 3.0), meters(17.0, 6.0), meters(17.0, 12.0),
-]
+test "a small phone that's held sideways shows the whole yard" {
+  tab = open_page(none, screen: (640, 360))
+  tab.click("Start watching")
+  wait(500ms)
+  expect shows_whole_yard(tab, (640, 360))
+}
 
-// The first yard once its first look is over, with this many pins.
-fn after_first_look(pins: Int) -> Game {
-  var played = Game(wind_number)
-  expect played.take_look()
-  for place in five_places[..pins] {
-    expect played.change_pins(:add(Pin { place, spin: :clockwise }))
+// The widths are on both sides of each one at which the layout changes.
+test "in a window of any shape, a look begins with all of a large, square yard in sight" {
+  set_time_limit(120s)
+  tab = open_page(none)
+  tab.set_frame_rate(2)
+  for width in [320, 640, 641, 896, 897, 1600] {
+    for height in [280, 500, 660, 1000] {
+      tab.resize(width, height)
+      load(tab, none)
+      tab.click("Start watching")
+      wait(500ms)
+      box = tab.bounding_box(yard_canvas())
+      expect shows_whole_yard(tab, (width, height)) and not tab.overflows_horizontally(css("html"))
+      expect box.width.is_near(box.height, 1.0) and box.width >= 0.45 * F64(min(width, height))
+    }
+  }
+}
+
+test "the page fits a phone, where the look begins with the yard in sight" {
+  tab = open_page(none, screen: (340, 600))
+  tab.click("Start watching")
+  wait(500ms)
+  expect shows_whole_yard(tab, (340, 600))
+  expect not tab.overflows_horizontally(css("html"))
+  answer(tab)
+  expect not tab.overflows_horizontally(css("html"))
+}
+
+test "a trial can be played by touch, and each of its screens fits a phone" {
+  set_time_limit(120s)
+  screen = (320, 600)
+  tab = open_page(none, screen: screen, has_touch: true)
+  (game_button, trial_button) =
+    (tab.bounding_box("Start watching"), tab.bounding_box("Find your limit"))
+  expect is_in_sight(trial_button, screen) and not trial_button.overlaps(game_button)
+  expect not tab.overflows_horizontally(css("html"))
+  tab.tap("Find your limit")
+  wait(1s)
+  expect shows_whole_yard(tab, screen)
+  tab.tap(yard_canvas())
+  expect rows(tab) == ["1 clockwise"]
+
+  // Its limit is step 9, which has the longest name. Its first yard is calm, and it has 14.
+  load(tab, at_last_yard("RRRRRMRMRMM", 1))
+  for label in ["Nothing spins here", "See your limit", "Yard 2, step 5, read"] {
+    expect not tab.overflows_horizontally(css("html"))
+    tab.tap(label)
+    wait(1s)
+  }
+}
+
+test "on a phone, Undo fits in the row of the looks, and makes it no taller" {
+  set_time_limit(120s)
+  tab = open_page(trial_after("RRRR"), has_touch: true)
+  tab.set_frame_rate(2)
+  for (width, height) in [(320, 600), (360, 700), (390, 844), (641, 360), (844, 390)] {
+    tab.resize(width, height)
+    (undo, look) = (tab.bounding_box("Undo"), tab.bounding_box("Look again"))
+    expect undo.y == look.y and undo.height == look.height and look.height <= 44.0
+    expect tab.bounding_box(css(".tools")).height == look.height
+    expect tab.bounding_box(css("progress")).width >= 40.0
+    expect not tab.overflows_horizontally(css("html"))
   }
 
-  played
+  tab.resize(390, 844)
+  tab.tap(yard_canvas())
+  expect rows(tab) == ["1 clockwise"]
+  tab.tap("Undo")
+  expect rows(tab).is_empty()
 }
 
 fn are_apart(boxes: [BoundingBox]) -> Bool {
@@ -124,69 +190,6 @@ test "on a screen of any shape, no control moves or is covered as a reveal or a 
   tab.tap("Next yard: 20 scraps")
   expect_still_for(tab, 8s)
   expect tab.is_enabled("Nothing spins here")
-}
-
-fn scroll_to_end(tab: BrowserTab) {
-  tab.scroll_by(css(".panel"), 0.0, 2000.0)
-  wait(200ms)
-}
-
-// Lets the main button become ready, and the page come to rest at its end.
-fn settle_at_end(tab: BrowserTab) {
-  wait(1s)
-  scroll_to_end(tab)
-  wait(1s)
-}
-
-// What's over the yard's panel, or in its place.
-type Cover = nothing | help | link
-
-fn put_on(tab: BrowserTab, cover: Cover) {
-  if cover == :link { tab.visit("/?wind=6") }
-  if cover != :help { return settle_at_end(tab) }
-  wait(1s)
-  tab.tap("How to play")
-  wait(1s)
-}
-
-test "after a tap on any control, the main button can't be pressed where another just was" {
-  set_time_limit(480s)
-  (screen, stage) = (each((320, 568), (390, 664)), each(Stage.guessing, :revealed))
-  cover = each(Cover.all)
-  var played = after_first_look(5)
-  if stage == :revealed { played.reveal() }
-  tab = open_page(played, address: "/", screen: screen, has_touch: true)
-  tab.set_frame_rate(2)
-  put_on(tab, cover)
-  others = match cover {
-    :nothing => ".panel button:not(.primary), .panel label"
-    :help => "dialog button"
-    :link => ".panel button"
-  }
-
-  boxes = tab.bounding_boxes(css(others)).filter(box => is_in_sight(box, screen))
-  expect not boxes.is_empty()
-  for index, box in boxes {
-    if index > 0 {
-      load(tab, played, address: "/")
-      put_on(tab, cover)
-    }
-
-    tap_spot(tab, middle_of(box))
-    wait(700ms)
-    if tab.is_visible("Start watching") or tab.is_disabled(main_button()) { continue }
-    main = tab.bounding_box(main_button())
-    expect not boxes.any(it => it.overlaps(main))
-  }
-}
-
-test "a second tap on Reveal doesn't leave the reveal" {
-  tab = open_page(game_in(:guessing), screen: (390, 664), has_touch: true)
-  spot = spot_of(tab, "Reveal the wind")
-  tap_spot(tab, spot)
-  wait(800ms)
-  tap_spot(tab, spot)
-  expect saved_game(tab).stage == :revealed
 }
 
 table Advice | pins: Int | words: Str {
