@@ -179,3 +179,12 @@ pub fn settle_at_end(tab: BrowserTab) {
   scroll_to_end(tab)
   wait(1s)
 }
+
+pub fn heading(tab: BrowserTab) -> Text { tab.texts(css("hgroup")).join("") }
+
+pub fn past_trials(tab: BrowserTab) -> List<Text> { tab.texts(css(".past li")) }
+
+pub fn read_yard(tab: BrowserTab) {
+  for eye in weather_in(tab).eyes { pin_eye(tab, eye) }
+  answer(tab)
+}

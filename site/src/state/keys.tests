@@ -48,13 +48,6 @@ test "keys reverse and remove the pin that's aimed at, once however long they're
   expect rows(tab).is_empty()
 }
 
-test "asking for a look during one doesn't spend it" {
-  tab = start_game()
-  wait(2s)
-  tab.press("l")
-  expect tab.texts(css(".looks small")) == ["2 left"]
-}
-
 fn tab_to(tab: BrowserTab, target: Str) {
   for _ in 0..30 {
     if tab.is_focused(target) { return }

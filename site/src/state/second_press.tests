@@ -1,9 +1,6 @@
 // These press twice, by a double click or a slower second tap, and see that it costs nothing.
 import test_tabs { BoundingBox, BrowserTab, css, role, wait }
-import ../helpers {
-  click_yard, is_in_sight, load, main_button, middle_of, open_page, rows, saved_game, settle_at_end,
-  spot_of, start_game, tap_spot, yard_canvas,
-}
+import ../helpers { click_yard, is_in_sight, load, main_button, middle_of, open_page, rows, saved_game, settle_at_end, spot_of, start_game, tap_spot, yard_canvas }
 import ../rules/game { Game, Stage }
 import ../rules/pin { Pin }
 import ../rules/samples { after_first_look, at, at_last_yard, game_at, game_in, wind_number }

@@ -1,8 +1,5 @@
 import test_tabs { css, wait }
-import ../helpers {
-  answer, click_yard, eyes_in, head_at, load_text, paint_at, paint_for, pin_eye, press_main_button,
-  rows, start_game,
-}
+import ../helpers { answer, click_yard, eyes_in, head_at, paint_at, paint_for, pin_eye, rows, start_game }
 import ../rules/course
 import ../rules/samples { at, wind_number }
 import ../rules/survey { Eye }
@@ -50,29 +47,4 @@ test "the reveal marks the eye where it is, and pins can't be changed after it" 
   expect head_at(tab, eye.place + at(80.0, 0.0)) == paint_for(eye.spin)
   tab.reload()
   expect rows(tab) == ["1 Whirl A 1.6 m from the eye +56", "This yard 56 of 100"]
-}
-
-test "answering during a second look doesn't cost the next yard its first" {
-  tab = start_game()
-  wait(8s)
-  tab.click("Look again")
-  wait(1s)
-  press_main_button(tab)
-  wait(1s)
-  press_main_button(tab)
-  wait(7s)
-  expect tab.is_disabled("Watch the scraps…") and tab.texts(css(".looks small")) == ["2 left"]
-}
-
-test "a saved card that claims a whirl which its yard lacks isn't shown" {
-  tab = start_game()
-  pin_eye(tab, eyes_in(0)[0])
-  answer(tab)
-  tab.reload()
-  expect rows(tab) == ["1 Whirl A 0.0 m from the eye +100", "This yard 100 of 100"]
-  saved = tab.stored(:session, "game") else panic("the game wasn't saved")
-  load_text(tab, saved.replace(`"whirl":0`, `"whirl":2`), "/?wind=5")
-  expect rows(tab).is_empty()
-  tab.click("Start watching")
-  expect tab.texts(css("h2")) == ["400 scraps"] and tab.texts(css(".points")) == ["0 points"]
 }

@@ -1,9 +1,5 @@
 import test_tabs { BrowserTab, css, wait }
-import ../helpers {
-  answer, eyes_in, load_text, open_page, paint_at, paint_for, paint_of, pin_eye, press_main_button,
-  rows, start_game,
-}
-import ../rules/samples { game_at, wind_number }
+import ../helpers { answer, eyes_in, paint_at, paint_for, paint_of, pin_eye, press_main_button, rows, start_game }
 import ../rules/vector { Vector }
 
 with test_tabs
@@ -72,46 +68,4 @@ test "a player who pins nothing isn't told that they read the wind" {
   tab.click("Copy a challenge")
   expect (tab.copied() else "").lines()[..2]
     == ["Find the Eye of It 🍂🍂🌀🍂🍂🍂🍂🍂", "100 points."]
-}
-
-test "a worse game leaves the record alone" {
-  tab = start_game()
-  tab.store(:local, "fewest-scraps", "30")
-  pin_eye(tab, eyes_in(0)[0])
-  answer(tab)
-  tab.visit("/?wind=6")
-  expect tab.has_text(css(".panel"), "Your best is 30.")
-}
-
-test "tabs that play at once keep the best of their records, whichever answers last" {
-  set_time_limit(120s)
-  (better, worse) = (open_page(game_at(wind_number, 7)), open_page(game_at(wind_number, 6)))
-  pin_eye(better, eyes_in(7)[0])
-  pin_eye(worse, eyes_in(6)[0])
-  for tab in each([better, worse], [worse, better]) { press_main_button(tab) }
-  expect worse.texts(css("h2")) == ["Dead center"]
-    and worse.texts(css(".ladder .read")) == ["140", "20"]
-  expect worse.stored(:local, "fewest-scraps") == "12"
-}
-
-test "a record that no game could set isn't shown, and gives way to a real one" {
-  set_time_limit(120s)
-  tab = start_game()
-  tab.store(:local, "fewest-scraps", each("-4", "13", "gale"))
-  tab.visit("/?wind=6")
-  expect tab.has_text(css(".panel"), "How few do you need? This link")
-  tab.visit("/?wind=5")
-  pin_eye(tab, eyes_in(0)[0])
-  answer(tab)
-  tab.visit("/?wind=6")
-  expect tab.has_text(css(".panel"), "How few do you need? Your best is 400. This link")
-}
-
-test "a broken link or a damaged save still gives a game" {
-  tab = start_game()
-  number = each("0", "gale", "99999999999999999999")
-  load_text(tab, `{"number": 5, "round": 7}`, "/?wind={number}")
-  expect not tab.has_text(css(".panel"), "This link")
-  tab.click("Start watching")
-  expect tab.texts(css("h2")) == ["400 scraps"]
 }

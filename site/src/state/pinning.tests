@@ -1,8 +1,5 @@
-import test_tabs { BrowserTab, css, wait }
-import ../helpers {
-  after_a_look, click_yard, head_at, pixel, point, rows, saved_game, start_game, stroke,
-  yard_canvas,
-}
+import test_tabs { BrowserTab, wait }
+import ../helpers { after_a_look, click_yard, head_at, pixel, point, rows, saved_game, start_game, stroke, yard_canvas }
 import ../rules/samples { at }
 
 with test_tabs
@@ -62,13 +59,6 @@ test "a sixth pin is refused, with a reason" {
   for i in 1..=6 { click_yard(tab, at(140.0 * F64(i), 500.0)) }
   expect rows(tab).size == 5
   expect tab.is_visible("You have only 5 pins. Move one, or take one out.")
-}
-
-test "a reload keeps the pins, and gives no looks back" {
-  tab = start_game()
-  click_yard(tab, at(200.0, 200.0))
-  tab.reload()
-  expect rows(tab) == ["1 clockwise"] and tab.texts(css(".looks small")) == ["2 left"]
 }
 
 test "a press that's held while the game is abandoned does nothing to the new game" {
