@@ -1,9 +1,15 @@
 // These measure where things are, on screens of many shapes: in sight, uncovered and still.
 import test_tabs { BoundingBox, BrowserTab, becomes_true, css, wait }
-import ./helpers { Screen, answer, draw_half_loop, is_in_sight, load, main_button, middle_of, open_page, rows, saved_game, scroll_to_end, settle_at_end, shows_whole_yard, spot_of, start_game, tap_spot, tap_yard, tracks_switch, yard_canvas }
+import ./helpers {
+  Screen, answer, draw_half_loop, is_in_sight, load, main_button, middle_of, open_page, rows,
+  saved_game, scroll_to_end, settle_at_end, shows_whole_yard, spot_of, start_game, tap_spot,
+  tap_yard, tracks_switch, yard_canvas,
+}
 import ./rules/game { Game, Stage }
 import ./rules/pin { Pin }
-import ./rules/samples { after_first_look, at_last_yard, five_places, game_at, game_in, meters, trial_after, wind_number }
+import ./rules/samples {
+  after_first_look, at_last_yard, five_places, game_at, game_in, meters, trial_after, wind_number,
+}
 import ./rules/vector { Vector }
 
 with test_tabs

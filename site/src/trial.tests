@@ -1,6 +1,8 @@
 // These play trials on the page.
 import test_tabs { css }
-import ./helpers { heading, main_button, open_page, past_trials, press_main_button, read_yard, weather_in }
+import ./helpers {
+  heading, main_button, open_page, past_trials, press_main_button, read_yard, weather_in,
+}
 import ./rules/game { Game }
 import ./rules/samples { trial_after, trial_number }
 

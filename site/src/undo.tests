@@ -1,6 +1,9 @@
 // These undo slips on the page.
 import test_tabs { BrowserTab, css }
-import ./helpers { after_a_look, answer, click_yard, head_at, open_page, point, press_main_button, rows, saved_game, start_game, stroke }
+import ./helpers {
+  after_a_look, answer, click_yard, head_at, open_page, point, press_main_button, rows, saved_game,
+  start_game, stroke,
+}
 import ./rules/pin { Pin }
 import ./rules/samples { at, game_at, meters, trial_after, wind_number }
 import ./rules/vector { Vector }

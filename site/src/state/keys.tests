@@ -76,3 +76,13 @@ test "the keyboard alone can start a trial, play it to its end, and look back" {
   tab.press("enter")
   expect tab.is_visible("Yard 1 was at step 5 (50 scraps).")
 }
+
+test "README.md's first yard goes as it says" {
+  tab = start_game()
+  for _ in 0..11 { tab.press("left") }
+  for _ in 0..9 { tab.press("down") }
+  tab.press("p")
+  wait(8s)
+  tab.click("Reveal the wind")
+  expect tab.texts(css("h2")) == ["Dead center"] and rows(tab).last() == "This yard 100 of 100"
+}

@@ -98,3 +98,12 @@ test "a broken link or a damaged save still gives a game" {
   tab.click("Start watching")
   expect tab.texts(css("h2")) == ["400 scraps"]
 }
+
+test "the last number that a link can have is 999999" {
+  (number, is_link) = each((999_999, true), (1_000_000, false))
+  tab = open_page(none, address: "/?wind={number}")
+  sentence = "This link deals the same yards that its sender played."
+  expect tab.has_text(css(".panel"), sentence) == is_link
+  tab.click("Start watching")
+  expect heading(tab) == "Yard 1 of 8 400 scraps" and (saved_game(tab).number == 999_999) == is_link
+}

@@ -1,6 +1,9 @@
 import test_tabs { BrowserTab, wait }
-import ../helpers { after_a_look, click_yard, head_at, pixel, point, rows, saved_game, start_game, stroke, yard_canvas }
-import ../rules/samples { at }
+import ../helpers {
+  after_a_look, click_yard, head_at, pixel, point, press_main_button, rows, saved_game, start_game,
+  stroke, yard_canvas,
+}
+import ../rules/samples { at, meters }
 
 with test_tabs
 
@@ -115,4 +118,20 @@ test "whatever another pointer does, a loop places the pin that it would have" {
   tab.pointer_up()
   expect rows(tab) == ["1 counterclockwise"]
   expect saved_game(tab).pins[0].place.distance_to(at(500.0, 400.0)) < 1.0
+}
+
+test "a pin that's placed or dragged by the fence stands 0.6 m inside it" {
+  tab = after_a_look()
+  for place in [meters(10.0, 0.2), meters(4.7, 14.5)] { click_yard(tab, place) }
+  stroke(tab, [meters(4.7, 14.5), meters(19.9, 14.5)])
+  [placed, dragged] = saved_game(tab).pins else panic("there are two pins")
+  expect placed.place.y == 30.0 and placed.place.x.is_near(500.0, 1.0)
+  expect dragged.place.x == 970.0 and dragged.place.y.is_near(725.0, 1.0)
+  press_main_button(tab)
+  expect rows(tab) == [
+    "1 Stray No eye within 2 m −30",
+    "2 Stray No eye within 2 m −30",
+    "Whirl A Missed. It spins clockwise. 0",
+    "This yard −60 of 100",
+  ]
 }

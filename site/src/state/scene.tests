@@ -1,6 +1,9 @@
 // These read the canvas back, and compare it with the yard that was dealt.
 import test_tabs { BrowserTab, css, open_blank_tab, wait }
-import ../helpers { answer, open_page, paint_at, paint_for, pin_eye, pixel, press_main_button, saved_game, start_game, tracks_switch, yard_canvas }
+import ../helpers {
+  answer, open_page, paint_at, paint_for, pin_eye, pixel, press_main_button, saved_game, start_game,
+  tracks_switch, yard_canvas,
+}
 import ../rules/course
 import ../rules/game { Game }
 import ../rules/ground

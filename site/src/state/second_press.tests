@@ -1,9 +1,14 @@
 // These press twice, by a double click or a slower second tap, and see that it costs nothing.
-import test_tabs { BoundingBox, BrowserTab, css, role, wait }
-import ../helpers { click_yard, is_in_sight, load, main_button, middle_of, open_page, rows, saved_game, settle_at_end, spot_of, start_game, tap_spot, yard_canvas }
+import test_tabs { BoundingBox, BrowserTab, becomes_true, css, role, wait }
+import ../helpers {
+  after_a_look, click_yard, is_in_sight, load, main_button, middle_of, open_page, rows, saved_game,
+  settle_at_end, spot_of, start_game, tap_spot, yard_canvas,
+}
 import ../rules/game { Game, Stage }
 import ../rules/pin { Pin }
-import ../rules/samples { after_first_look, at, at_last_yard, game_at, game_in, wind_number }
+import ../rules/samples {
+  after_first_look, at, at_last_yard, game_at, game_in, meters, wind_number,
+}
 import ../rules/vector { Vector }
 
 with test_tabs
@@ -194,4 +199,52 @@ test "the yard takes a press that's later or further off than a double click's, 
   tab.point_at(yard_canvas(), help.x - 100.0 + shift - yard.x, help.y + 200.0 - yard.y)
   tab.double_click(yard_canvas())
   expect rows(tab) == ["1 counterclockwise"]
+}
+
+test "as the help closes, the main button waits but the key R doesn't" {
+  tab = after_a_look()
+  click_yard(tab, meters(4.7, 14.5))
+  tab.click("How to play")
+  tab.click("Back to the yard")
+  expect tab.is_disabled("Reveal the wind")
+  tab.press("r")
+  expect rows(tab).last() == "This yard 100 of 100"
+}
+
+type Arrival = answer | reload | link
+
+test "however a reveal comes, its button waits 0.9 s and then takes the focus" {
+  arrival = each(Arrival.all)
+  tab = open_page(game_in(if arrival == :answer { :guessing } else { :revealed }))
+  match arrival {
+    :answer => tab.click("Reveal the wind")
+    :reload => tab.reload()
+    :link => {
+      tab.visit("/?wind=6")
+      tab.click("Back to your game")
+    }
+  }
+
+  expect not becomes_true(850ms, () => tab.is_enabled(main_button()))
+  wait(100ms)
+  expect tab.is_enabled(main_button()) and tab.is_focused(main_button())
+}
+
+test "after the help, a reveal's button waits again, but leaves the focus where it is" {
+  (before_help, in_help) = (each(200ms, 2s), each(200ms, 2s))
+  tab = open_page(game_in(:revealed))
+  wait(before_help)
+  tab.click("How to play")
+  wait(in_help)
+  tab.click("Back to the yard")
+  expect not becomes_true(850ms, () => tab.is_enabled(main_button()))
+  wait(100ms)
+  expect tab.is_enabled(main_button()) and tab.is_focused("How to play")
+}
+
+test "on the way back from a link, the button that answers waits 0.9 s" {
+  tab = open_page(game_in(:guessing), address: "/?wind=6")
+  tab.click("Back to your game")
+  expect not becomes_true(850ms, () => tab.is_enabled("Reveal the wind"))
+  expect becomes_true(100ms, () => tab.is_enabled("Reveal the wind"))
 }

@@ -1,5 +1,7 @@
 import test_tabs { css, wait }
-import ../helpers { answer, click_yard, eyes_in, head_at, paint_at, paint_for, pin_eye, rows, start_game }
+import ../helpers {
+  answer, click_yard, eyes_in, head_at, paint_at, paint_for, pin_eye, rows, start_game,
+}
 import ../rules/course
 import ../rules/samples { at, wind_number }
 import ../rules/survey { Eye }

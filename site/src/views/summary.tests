@@ -1,5 +1,9 @@
 import test_tabs { BrowserTab, css, wait }
-import ../helpers { answer, eyes_in, paint_at, paint_for, paint_of, pin_eye, press_main_button, rows, start_game }
+import ../helpers {
+  answer, eyes_in, open_page, paint_at, paint_for, paint_of, pin_eye, press_main_button, rows,
+  start_game, tracks_switch,
+}
+import ../rules/samples { game_at, wind_number }
 import ../rules/vector { Vector }
 
 with test_tabs
@@ -68,4 +72,19 @@ test "a player who pins nothing isn't told that they read the wind" {
   tab.click("Copy a challenge")
   expect (tab.copied() else "").lines()[..2]
     == ["Find the Eye of It 🍂🍂🌀🍂🍂🍂🍂🍂", "100 points."]
+}
+
+test "the tracks stay on at the end and in looking back, and a reload forgets both" {
+  tab = open_page(game_at(wind_number, 7))
+  tab.click("Nothing spins here")
+  tab.click(tracks_switch)
+  wait(1s)
+  tab.click("See how little you need")
+  expect tab.is_visible("100 of 1,300 points") and tab.is_checked(tracks_switch)
+  wait(1s)
+  tab.click("30 scraps, misread")
+  expect rows(tab).last() == "This yard 0 of 300" and tab.is_checked(tracks_switch)
+  tab.reload()
+  expect tab.is_visible("100 of 1,300 points") and not tab.is_checked(tracks_switch)
+  expect rows(tab).last() == "This yard 0 of 100"
 }
