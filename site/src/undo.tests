@@ -1,4 +1,4 @@
-// These undo slips on the page.
+// These undo changes to the pins on the page.
 import test_tabs { BrowserTab, css }
 import ./helpers {
   after_a_look, answer, click_yard, head_at, open_page, point, press_main_button, rows, saved_game,

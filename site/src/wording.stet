@@ -18,7 +18,7 @@ pub fn number(points: Int) -> Text {
 
 pub fn verdict(marked: Card) -> Str {
   claimed = marked.marks.count(mark => mark.hit is not none)
-  if marked.whirls == 0 {
+  if marked.is_calm() {
     return if marked.is_read() { "Right, nothing spins" } else { "Nothing was spinning" }
   }
 
@@ -89,7 +89,7 @@ pub fn recollection(played: Game, round: Size) -> Text {
   marked = played.cards[round]
   outcome = if marked.is_read() { "read" } else { "misread" }
   step = played.step_in(round) else return "{course.scraps_in(round)} scraps, {outcome}"
-  "Yard {round + 1}, step {step}, {if marked.whirls == 0 { "calm, " } else { "" }}{outcome}"
+  "Yard {round + 1}, step {step}, {if marked.is_calm() { "calm, " } else { "" }}{outcome}"
 }
 
 pub fn best_limit(best: Step) -> Text { "Your best limit is {step_name(best)}." }

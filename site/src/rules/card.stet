@@ -53,6 +53,9 @@ fn calm_bonus(pins: Int, whirls: Int) -> Int {
   if pins == 0 and whirls == 0 { full_points } else { 0 }
 }
 
+// A calm yard is one with no whirls. Claims count the whirls instead, so as not to rest on this.
+pub fn Card.is_calm(self) -> Bool { @whirls < 1 }
+
 pub fn Card.possible_points(self) -> Int {
   claim result == if @whirls > 0 { 100 * @whirls } else { 100 }
 

@@ -264,8 +264,8 @@ pub fn Game.possible_points(self) -> Int {
   @cards.sum(it => it.possible_points())
 }
 
-// The least evidence from which the player has read a yard. A yard where nothing spins doesn't
-// count, since anyone who placed no pins would read that. Nor does any yard of a trial.
+// The least evidence from which the player has read a yard. A calm yard doesn't count, since
+// anyone who placed no pins would read that. Nor does any yard of a trial.
 pub fn Game.fewest_scraps(self) -> Int? {
   claim if @is_trial() { result is none }
   claim every round, it in @cards {
@@ -281,7 +281,7 @@ pub fn Game.fewest_scraps(self) -> Int? {
   }
 
   if @is_trial() { return none }
-  round = try @cards.find_last_where(it => it.is_read() and it.whirls > 0)
+  round = try @cards.find_last_where(it => it.is_read() and not it.is_calm())
   course.scraps_in(round)
 }
 

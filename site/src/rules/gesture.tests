@@ -11,7 +11,7 @@ fn drawn(trail: [(F64, F64)], zoom: F64 = 1.0) -> PinChange? {
 
 fn added(x: F64, y: F64, spin: Spin) -> PinChange { :add(Pin { place: Vector { x, y }, spin }) }
 
-test "a tap on bare ground places a pin, even if the hand slips" {
+test "a tap on bare ground places a pin, even if the hand wobbles" {
   expect drawn([(500.0, 500.0)]) == added(500.0, 500.0, :counterclockwise)
   expect drawn([(500.0, 500.0), (515.0, 510.0)]) == added(500.0, 500.0, :counterclockwise)
 }

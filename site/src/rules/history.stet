@@ -1,4 +1,4 @@
-// The record of the trials that have been finished at this browser.
+// The history of the trials that have been finished at this browser.
 import json { Json }
 import ./course { Number }
 import ./game { Game }

@@ -18,7 +18,7 @@ test "a trial is recorded once, even with no limit, and nothing else is" {
   expect history.recent == [Outcome { number: 3, limit: none }] and history.best is none
 }
 
-test "a damaged record isn't read" {
+test "a damaged history isn't read" {
   outcome = `{"number": 1, "limit": 6}`
   text = `{"recent": [` + outcome + `], "best": 6}`
   expect json.try_decode<History>(text) is not none

@@ -44,24 +44,24 @@ pub fn Takebacks.undo(edit self, edit played: Game) -> ignorable Bool {
   true
 }
 
-// Makes each slip in turn, and then presses Undo once for each that wasn't refused. Only the proof
-// below calls it, but a spec function couldn't assume that these calls return.
-fn after_undoing(kept: Takebacks, played: Game, slips: [PinChange]) -> (Takebacks, Game) {
+// Makes each change in turn, and then presses Undo once for each that wasn't refused. Only the
+// proof below calls it, but a spec function couldn't assume that these calls return.
+fn after_undoing(kept: Takebacks, played: Game, changes: [PinChange]) -> (Takebacks, Game) {
   // However many there are, they leave no trace in the game, or in what can still be undone.
   claim identical(result, (kept, played))
 
-  slip = slips.first() else return (kept, played)
-  var slipped = copy kept, spoiled = copy played
-  is_made = slipped.change_pins(edit spoiled, slip)
-  rest = after_undoing(slipped, spoiled, slips[1..])
+  change = changes.first() else return (kept, played)
+  var grown = copy kept, changed = copy played
+  is_made = grown.change_pins(edit changed, change)
+  rest = after_undoing(grown, changed, changes[1..])
   var undone = copy rest.0, mended = copy rest.1
   if is_made { undone.undo(edit mended) }
   (undone, mended)
 }
 
-// A yard scores just as it would have if the slips that were undone had never been made.
-pub proof fn undone_slips_cost_nothing(kept: Takebacks, played: Game, slips: [PinChange]) {
-  spec mended = after_undoing(kept, played, slips).1
+// A yard scores just as it would have if the changes that were undone had never been made.
+pub proof fn undone_changes_cost_nothing(kept: Takebacks, played: Game, changes: [PinChange]) {
+  spec mended = after_undoing(kept, played, changes).1
   claim identical(mended.pins, played.pins)
   claim identical(cards_at_reveal(mended), cards_at_reveal(played))
 }

@@ -54,6 +54,6 @@ test "a yard goes just as if what was undone had never been done" (deeds: List<D
     expect played == played_without_undo(standing)
   }
 
-  var unslipped = played_without_undo(standing)
-  expect played.reveal() and unslipped.reveal() and played.cards == unslipped.cards
+  var direct = played_without_undo(standing)
+  expect played.reveal() and direct.reveal() and played.cards == direct.cards
 }

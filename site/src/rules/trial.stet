@@ -63,7 +63,7 @@ fn calm_rounds(number: Number) -> List<Int> {
 fn stream(number: Number, index: Int) -> Rng { random.stream(course.last_number + number, index) }
 
 // How far along a trial is. A calm yard doesn't add to it.
-pub fn whirl_yards_in(cards: [Card]) -> Int { cards.count(it => it.whirls > 0) }
+pub fn whirl_yards_in(cards: [Card]) -> Int { cards.count(it => not it.is_calm()) }
 
 pub fn step_after(step: Step, marked: Card) -> Step {
   claim if not marked.is_read() {
@@ -77,7 +77,7 @@ pub fn step_after(step: Step, marked: Card) -> Step {
   claim if marked.is_read() and marked.whirls == 0 { result == step }
 
   if not marked.is_read() { return max(step - 1, 1) }
-  if marked.whirls > 0 { min(step + 1, last_step) } else { step }
+  if marked.is_calm() { step } else { min(step + 1, last_step) }
 }
 
 // Each card was marked at the step in the same position.
@@ -108,7 +108,7 @@ pub fn limit(steps: [Step], cards: [Card]) -> Step? {
       }
 
       if steps[round] != step { continue }
-      if not marked.is_read() { misreads += 1 } else if marked.whirls > 0 { reads += 1 }
+      if not marked.is_read() { misreads += 1 } else if not marked.is_calm() { reads += 1 }
     }
 
     if reads >= max(2, misreads) { return step }

@@ -142,7 +142,7 @@ fn is_brisk(wind: Wind, eye: Eye, outward: Vector) -> Bool {
   round_speed >= 35.0 and round_speed >= 0.8 * velocity.length()
 }
 
-// Emptier yards get more bends and a stronger meeting, so that they look no calmer than the rest.
+// Emptier yards get more bends and a stronger meeting, so that they look no quieter than the rest.
 fn propose(edit rng: Rng, whirls: WhirlCount) -> Wind {
   has_meeting = whirls == 0 or rng.chance(0.6)
   meeting = Meeting {

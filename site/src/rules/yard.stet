@@ -46,7 +46,7 @@ pub fn Yard.new(
 type Side = left | right | above | below
 
 // What README.md means by passing a side. Its numbers and its geometry are written out, so that a
-// slip in `side_passed` can't change the rule too. A meter is 50 units.
+// fault in `side_passed` can't change the rule too. A meter is 50 units.
 spec fn passes(scrap: Scrap, eye: Eye, side: Side) -> Bool {
   (before, at, after) = (scrap.place_at(0.45), scrap.place_at(0.5), scrap.place_at(0.55))
   (x, y) = (at.x - eye.place.x, at.y - eye.place.y)

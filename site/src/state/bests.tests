@@ -7,7 +7,7 @@ import ../rules/samples { at_last_yard, game_at, wind_number }
 
 with test_tabs
 
-test "a worse game leaves the record alone" {
+test "a worse game leaves the best alone" {
   tab = start_game()
   tab.store(:local, "fewest-scraps", "30")
   pin_eye(tab, eyes_in(0)[0])
@@ -16,7 +16,7 @@ test "a worse game leaves the record alone" {
   expect tab.has_text(css(".panel"), "Your best is 30.")
 }
 
-test "tabs that play at once keep the best of their records, whichever answers last" {
+test "tabs that play at once keep the best of their results, whichever answers last" {
   set_time_limit(120s)
   (better, worse) = (open_page(game_at(wind_number, 7)), open_page(game_at(wind_number, 6)))
   pin_eye(better, eyes_in(7)[0])
@@ -27,7 +27,7 @@ test "tabs that play at once keep the best of their records, whichever answers l
   expect worse.stored(:local, "fewest-scraps") == "12"
 }
 
-test "a record that no game could set isn't shown, and gives way to a real one" {
+test "a best that no game could set isn't shown, and gives way to a real one" {
   set_time_limit(120s)
   tab = start_game()
   tab.store(:local, "fewest-scraps", each("-4", "13", "gale"))
@@ -50,7 +50,7 @@ fn see_end(tab: BrowserTab) {
   tab.click("See your limit")
 }
 
-test "the record has the last ten trials that were finished, and the best however old" {
+test "the history has the last ten trials that were finished, and the best however old" {
   set_time_limit(240s)
   tab = open_page(at_last_yard(to_step_9, 1))
   tab.click("Nothing spins here")
@@ -111,7 +111,7 @@ test "trials in two tabs are both recorded, whichever ends first" {
   }
 }
 
-test "a trial adds to a record that another tab has saved unheard" {
+test "a trial adds to a history that another tab has saved unheard" {
   tab = open_page(at_last_yard(to_step_6, 1))
   tab.store(:local, "trials", `{"recent": [{"number": 2, "limit": 8}], "best": 8}`, is_heard: false)
   tab.click("Nothing spins here")
@@ -119,7 +119,7 @@ test "a trial adds to a record that another tab has saved unheard" {
   expect past_trials(tab) == ["Step 6", "Step 8"]
 }
 
-test "a damaged record of trials isn't shown, and gives way to a real one" {
+test "a damaged history of trials isn't shown, and gives way to a real one" {
   set_time_limit(120s)
   tab = open_page(none)
   tab.store(:local, "trials", each("gale", `{"recent": [], "best": 11}`))
@@ -131,7 +131,7 @@ test "a damaged record of trials isn't shown, and gives way to a real one" {
   expect past_trials(tab) == ["Step 6"] and tab.is_visible("Your best limit is step 6 (30 scraps).")
 }
 
-test "a game's last reveal leaves the record of trials alone" {
+test "a game's last reveal leaves the history of trials alone" {
   tab = open_page(game_at(wind_number, 7))
   pin_eye(tab, weather_in(tab).eyes[0])
   press_main_button(tab)

@@ -4,10 +4,10 @@ import router
 import storage
 import ../rules/card { Card }
 import ../rules/course { Number }
+import ../rules/fewest_scraps { FewestScraps }
 import ../rules/game { Game, PinChange, deal, looks_per_yard }
 import ../rules/history { History }
 import ../rules/pin { Pin }
-import ../rules/record { Record }
 import ../rules/ribbon
 import ../rules/save
 import ../rules/scrap { look_seconds }
@@ -30,8 +30,8 @@ live saved = storage.slot<Game?>(
 )
 
 // The fewest scraps from which anyone at this browser has read a yard.
-live saved_record = storage.slot<Record?>("fewest-scraps", none)
-pub live best = @saved_record.value
+live saved_best = storage.slot<FewestScraps?>("fewest-scraps", none)
+pub live best = @saved_best.value
 
 live saved_trials = storage.slot("trials", History())
 pub live trials = @saved_trials.value
@@ -121,7 +121,7 @@ pub fn start_afresh() {
 }
 
 pub fn start_trial() {
-  // With the number of one that's in the record, it would be taken for that trial.
+  // With the number of one that's in the history, it would be taken for that trial.
   var chosen = random_number()
   while @trials.has(chosen) { chosen = random_number() }
   leave_invitation()
@@ -190,7 +190,7 @@ pub fn reveal_wind() {
   @look = none
   if @card is some(marked) { sound.announce(marked.is_read()) }
   if @game is some(played) and played.fewest_scraps() is not none {
-    @saved_record.change(it => it = record.after(it, played))
+    @saved_best.change(it => it = fewest_scraps.after(it, played))
   }
 
   if @game is some(played) and played.is_trial() and played.is_complete() {

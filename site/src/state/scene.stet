@@ -33,7 +33,7 @@ task hide_tracks {
 // `elapsed` is how many seconds it's been since the subject changed.
 pub fn paint(brush: Brush, elapsed: F64) {
   // For someone who asks for less motion, everything but a look's scraps holds still.
-  age = if showcase.prefers_calm() { 2.0 * unroll_seconds } else { elapsed }
+  age = if showcase.prefers_less_motion() { 2.0 * unroll_seconds } else { elapsed }
   if play.game is none {
     paint_showcase(brush, age)
   } else if play.card is some(marked) {

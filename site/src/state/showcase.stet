@@ -14,12 +14,12 @@ fn sample_yard() -> Yard {
 }
 
 pub var shows_ribbons = true
-var is_calm = prefers_calm()
+var holds_still = prefers_less_motion()
 
-pub fn prefers_calm() -> Bool { Window.matches_media("(prefers-reduced-motion: reduce)") }
+pub fn prefers_less_motion() -> Bool { Window.matches_media("(prefers-reduced-motion: reduce)") }
 
 task take_turns {
-  run while play.game is none and not @is_calm
+  run while play.game is none and not @holds_still
 
   loop {
     @shows_ribbons = true

@@ -37,7 +37,7 @@ view CourseYards(playing: Game) {
 
 // It goes by the cards alone, so it can't tell whether the yard that's being played is calm.
 view TrialYards(playing: Game) {
-  done = playing.cards.filter(it => it.whirls > 0)
+  done = playing.cards.filter(it => not it.is_calm())
 
   <div class="tally">
     <ol aria-hidden="true">

@@ -36,7 +36,7 @@ pub view TrialPath(finished: Game) {
       for round, marked in finished.cards key round {
         x = x_of(round, steps.size)
         <g class="stop" transform="translate({x} {y_of(steps[round])})">
-          if marked.whirls == 0 { <Ring/> }
+          if marked.is_calm() { <Ring/> }
           if marked.is_read() { <Dot/> } else { <Cross/> }
         </g>
         <text x={x} y="173">{round + 1}</text>

@@ -49,7 +49,7 @@ pub view Results(marked: Card, shown: Weather) {
         <b>"0"</b>
       </li>
     }
-    if marked.whirls == 0 and marked.is_read() {
+    if marked.is_calm() and marked.is_read() {
       <li>
         <div class="grow">"No pins" <small>"There were only bends and partings."</small></div>
         <b>{wording.signed(marked.points)}</b>
