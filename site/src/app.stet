@@ -2,8 +2,8 @@ import icons { Icon }
 import widgets/tooltips
 import ./rules/game { Game }
 import ./state/keys
-import ./state/pinning
 import ./state/play
+import ./state/second_press
 import ./state/sound
 import ./views/guessing { Guessing }
 import ./views/help { Help }
@@ -15,7 +15,7 @@ import ./views/trial_end { TrialEnd }
 import ./views/welcome { Welcome }
 
 view Page() {
-  <main on.keydown={keys.press(event)} on.pointerup={pinning.note_release_elsewhere(event)}>
+  <main on.keydown={keys.press(event)} on.pointerup={second_press.note_release_elsewhere(event)}>
     <header>
       <div class="row">
         <h1>"Find the Eye of It"</h1>

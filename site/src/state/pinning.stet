@@ -7,6 +7,7 @@ import ../rules/pin { Pin }
 import ../rules/vector { Vector }
 import ../rules/wind { Spin }
 import ./play
+import ./second_press
 import ./sound
 
 // The spin that a tap gives to a new pin.
@@ -14,9 +15,6 @@ pub var spin = Spin.clockwise
 
 pub var press: Gesture? = none
 var pressing_pointer = 0
-
-// How the last press that wasn't on the yard ended.
-var release_elsewhere: PointerEvent? = none
 
 // Why the last press placed no pin. It shows for a few seconds, in place of the hint.
 pub var advice: Text? = none
@@ -27,7 +25,7 @@ action advise(words: Text) {
   @advice = words
 
   // In a short window, scrolling to it would hide some of the look.
-  if not play.is_looking { play.bring_into_sight("hint") }
+  if not play.is_looking { second_press.scroll_and_hold("hint") }
   await sleep(5s)
   @advice = none
 }
@@ -54,20 +52,11 @@ fn place_of(event: PointerEvent) -> Vector {
   Vector { x: event.x, y: event.y } * (ground.side / event.width)
 }
 
-pub fn note_release_elsewhere(event: PointerEvent) { @release_elsewhere = event }
-
-// The first half of a double click can close the help, or scroll the yard under the pointer. Stet
-// drops the second half only if it lands on a control, and a press doesn't say which half it is.
-fn is_second_half(event: PointerEvent) -> Bool {
-  first = @release_elsewhere else return false
-  moved = Vector { x: event.client_x - first.client_x, y: event.client_y - first.client_y }
-  event.time_stamp - first.time_stamp < 500.0 and moved.length() < 24.0
-}
-
 pub fn begin_press(event: PointerEvent) {
   // A second finger is ignored. But if the same pointer comes down again, its release was lost.
   is_busy = @press is not none and event.id != @pressing_pointer
-  if not play.is_guessing or event.button != 0 or is_busy or is_second_half(event) { return }
+  if not play.is_guessing or event.button != 0 or is_busy { return }
+  if second_press.is_second_half(event) { return }
   @press = Gesture(place_of(event), play.pins, brush.zoom_at(event.width))
   @pressing_pointer = event.id
 }

@@ -1,5 +1,4 @@
 // The game or trial that's being played in this tab, and the look that's under way.
-import page
 import router
 import storage
 import ../rules/card { Card }
@@ -12,12 +11,10 @@ import ../rules/ribbon
 import ../rules/save
 import ../rules/scrap { look_seconds }
 import ../rules/takebacks { Takebacks }
+import ./second_press
 import ./sound
 
 const settling_seconds = 0.7
-
-// A tap that comes within this time of a change to the screen was aimed at what was there before.
-pub const reaching_time = 900ms
 
 // It's kept for the tab, so a reload doesn't lose it, and two tabs don't share it.
 live saved = storage.slot<Game?>(
@@ -77,7 +74,7 @@ pub live card: Card? = @game?.cards.get(@round)
 pub var look: F64? = none
 pub live is_looking = @look is not none
 
-// The first look has to finish, so that a double press on the button before can't give an answer.
+// Nobody can answer until the yard's first look is over.
 pub live can_reveal = @is_guessing and not (@is_looking and @game?.looks_left == looks_per_yard - 1)
 
 pub var shows_help = false
@@ -86,33 +83,17 @@ pub fn open_help() { @shows_help = true }
 
 pub fn close_help() {
   @shows_help = false
-  hold_main_button()
-}
-
-// It's disabled for a moment whenever it may have come to be where another control just was.
-pub live is_main_button_held = hold_main_button.running
-
-action hold_main_button() {
-  restart if running
-
-  await sleep(reaching_time)
-}
-
-// Scrolls to an element unless all of it is in sight.
-pub fn bring_into_sight(id: Str) {
-  (_, height) = Window.size()
-  if page.rect("#{id}") is some(box) and (box.y < -1.0 or box.y + box.height > F64(height + 1)) {
-    hold_main_button()
-  }
-
-  Window.scroll_into_view(id)
+  second_press.hold_main_button()
 }
 
 pub fn start() { begin(Game(@invitation else random_number())) }
 
-pub fn leave_invitation() {
-  router.replace("?")
-  hold_main_button()
+fn leave_invitation() { router.replace("?") }
+
+// The main button of the game that was set aside comes where the link's buttons were.
+pub fn return_to_game() {
+  leave_invitation()
+  second_press.hold_main_button()
 }
 
 pub fn start_afresh() {
@@ -170,7 +151,7 @@ pub fn take_look() {
     @look = -settling_seconds
 
     // On a phone, the player may have scrolled down to the button that began the look.
-    bring_into_sight("yard")
+    second_press.scroll_and_hold("yard")
   }
 }
 

@@ -6,6 +6,7 @@ import ../rules/scrap { look_seconds }
 import ../rules/wind { Spin }
 import ../state/pinning
 import ../state/play
+import ../state/second_press
 import ../wording
 import ./spin_icon { SpinIcon }
 
@@ -40,7 +41,7 @@ pub view Guessing(playing: Game) {
   </div>
   <button
     class="primary large"
-    disabled={not play.can_reveal or play.is_main_button_held}
+    disabled={not play.can_reveal or second_press.is_main_button_held}
     on.click={play.reveal_wind()}
   >
     if not play.can_reveal {

@@ -4,16 +4,19 @@ import ../rules/game { Game }
 import ../rules/weather { Weather }
 import ../state/play
 import ../state/scene
+import ../state/second_press
 import ../wording
 import ./spin_icon { SpinIcon }
 
 pub view Revealed(playing: Game, marked: Card) {
-  // The button waits a moment, so that a double press on Reveal doesn't skip the reveal.
-  var is_ready = false
+  var takes_focus = false
 
-  task get_ready {
-    await sleep(play.reaching_time)
-    @is_ready = true
+  // The button may be where Reveal just was. It can't have the focus while it's held, and doesn't
+  // take it from someone who has turned to the help meanwhile.
+  task hold_and_then_focus {
+    second_press.hold_main_button()
+    await until not second_press.is_main_button_held or play.shows_help
+    @takes_focus = not play.shows_help
   }
 
   <hgroup role="status">
@@ -25,8 +28,8 @@ pub view Revealed(playing: Game, marked: Card) {
     <TracksSwitch/>
     <button
       class="primary large"
-      disabled={not @is_ready or play.is_main_button_held}
-      autofocus={@is_ready}
+      disabled={second_press.is_main_button_held}
+      autofocus={@takes_focus}
       on.click={play.go_on()}
     >
       {wording.way_on(playing, marked)}

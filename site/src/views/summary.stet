@@ -3,6 +3,7 @@ import browser
 import icons { Icon }
 import ../rules/game { Game }
 import ../state/play
+import ../state/second_press
 import ../wording
 import ./gallery { Gallery }
 import ./revealed { Results, TracksSwitch }
@@ -40,10 +41,10 @@ pub view Summary(finished: Game) {
   <Gallery finished={finished}/>
   <div class="row">
     // The second half of a double click on the button that led here mustn't throw the results away.
-    <button class="primary" on.click={if event.click_count < 2 { play.start_afresh() }}>
+    <button class="primary" on.click={if not second_press.is_repeated_click(event) { play.start_afresh() }}>
       "Play a new wind"
     </button>
-    <button on.click={if event.click_count < 2 { play.start_trial() }}>
+    <button on.click={if not second_press.is_repeated_click(event) { play.start_trial() }}>
       "Find your limit"
     </button>
     <button on.click={copy_challenge()}>

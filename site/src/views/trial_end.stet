@@ -2,6 +2,7 @@
 import ../rules/game { Game }
 import ../rules/slips
 import ../state/play
+import ../state/second_press
 import ../wording
 import ./gallery { Gallery }
 import ./path { TrialPath }
@@ -24,10 +25,10 @@ pub view TrialEnd(finished: Game) {
   <TrialPath finished={finished}/>
   <div class="row">
     // The second half of a double click on the button that led here mustn't throw the results away.
-    <button class="primary" on.click={if event.click_count < 2 { play.start_trial() }}>
+    <button class="primary" on.click={if not second_press.is_repeated_click(event) { play.start_trial() }}>
       "Find your limit"
     </button>
-    <button on.click={if event.click_count < 2 { play.start_afresh() }}>
+    <button on.click={if not second_press.is_repeated_click(event) { play.start_afresh() }}>
       "Play the eight yards"
     </button>
   </div>

@@ -37,7 +37,7 @@ view WayBack(unfinished: Game) {
     <p>"You have finished a trial in this tab, but haven't seen your limit."</p>
     <button on.click={play.start()}>"Skip that and play this link"</button>
   }
-  <button class="primary large way-back" autofocus on.click={play.leave_invitation()}>
+  <button class="primary large way-back" autofocus on.click={play.return_to_game()}>
     "Back to your {wording.noun(unfinished)}"
   </button>
 }
