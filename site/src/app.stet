@@ -1,12 +1,13 @@
 import icons { Icon }
 import widgets/tooltips
 import ./rules/game { Game }
+import ./state/help
 import ./state/keys
 import ./state/play
 import ./state/second_press
 import ./state/sound
 import ./views/guessing { Guessing }
-import ./views/help { Help }
+import ./views/help_dialog { HelpDialog }
 import ./views/ladder { Ladder }
 import ./views/revealed { Revealed }
 import ./views/stage { Stage }
@@ -25,7 +26,7 @@ view Page() {
         >
           <Icon name={if sound.is_muted { icons.volume_x } else { icons.volume_2 }}/>
         </Tool>
-        <Tool label="How to play" on.click={play.open_help()}>
+        <Tool label="How to play" on.click={help.open()}>
           <Icon name={icons.circle_question_mark}/>
         </Tool>
       </div>
@@ -40,7 +41,7 @@ view Page() {
         <Welcome/>
       }
     </section>
-    if play.shows_help { <Help on.close={play.close_help()}/> }
+    if help.is_open { <HelpDialog on.close={help.close()}/> }
     <tooltips.Tooltips/>
   </main>
 }

@@ -6,6 +6,7 @@ import ../rules/ground
 import ../rules/pin { Pin }
 import ../rules/vector { Vector }
 import ../rules/wind { Spin }
+import ./look
 import ./play
 import ./second_press
 import ./sound
@@ -25,7 +26,7 @@ action advise(words: Text) {
   @advice = words
 
   // In a short window, scrolling to it would hide some of the look.
-  if not play.is_looking { second_press.scroll_and_hold("hint") }
+  if not look.is_under_way { second_press.scroll_and_hold("hint") }
   await sleep(5s)
   @advice = none
 }

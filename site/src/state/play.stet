@@ -1,20 +1,17 @@
-// The game or trial that's being played in this tab, and the look that's under way.
-import router
+// The game or trial that's being played in this tab, and the moves that change it.
 import storage
 import ../rules/card { Card }
 import ../rules/course { Number }
-import ../rules/fewest_scraps { FewestScraps }
 import ../rules/game { Game, PinChange, deal, looks_per_yard }
-import ../rules/history { History }
 import ../rules/pin { Pin }
 import ../rules/ribbon
 import ../rules/save
-import ../rules/scrap { look_seconds }
 import ../rules/takebacks { Takebacks }
+import ./bests
+import ./link
+import ./look
 import ./second_press
 import ./sound
-
-const settling_seconds = 0.7
 
 // It's kept for the tab, so a reload doesn't lose it, and two tabs don't share it.
 live saved = storage.slot<Game?>(
@@ -26,17 +23,9 @@ live saved = storage.slot<Game?>(
   on.outside_change: forget_unsaved(),
 )
 
-// The fewest scraps from which anyone at this browser has read a yard.
-live saved_best = storage.slot<FewestScraps?>("fewest-scraps", none)
-pub live best = @saved_best.value
-
-live saved_trials = storage.slot("trials", History())
-pub live trials = @saved_trials.value
-
-// The course that a friend's link asks for. It sets aside a trial, or a game of another course.
-pub live invitation = Number.of(router.query("wind")?.to_int() else 0)
-
-pub live game: Game? = if @invitation is none or @invitation == @saved.value?.link_number() {
+// A link sets aside a trial, or a game of another course.
+pub live game: Game? = if link.invitation is none
+    or link.invitation == @saved.value?.link_number() {
   @saved.value
 } else {
   none
@@ -70,47 +59,33 @@ tested claim if @game is some(playing) and playing.stage != :finished { @round =
 // The marking of the yard that shows, once it has been revealed.
 pub live card: Card? = @game?.cards.get(@round)
 
-// How far into the look it is, in seconds. It starts below zero, to give the player time to settle.
-pub var look: F64? = none
-pub live is_looking = @look is not none
-
 // Nobody can answer until the yard's first look is over.
-pub live can_reveal = @is_guessing and not (@is_looking and @game?.looks_left == looks_per_yard - 1)
+pub live can_reveal =
+  @is_guessing and not (look.is_under_way and @game?.looks_left == looks_per_yard - 1)
 
-pub var shows_help = false
-
-pub fn open_help() { @shows_help = true }
-
-pub fn close_help() {
-  @shows_help = false
-  second_press.hold_main_button()
-}
-
-pub fn start() { begin(Game(@invitation else random_number())) }
-
-fn leave_invitation() { router.replace("?") }
+pub fn start() { begin(Game(link.invitation else random_number())) }
 
 // The main button of the game that was set aside comes where the link's buttons were.
 pub fn return_to_game() {
-  leave_invitation()
+  link.leave()
   second_press.hold_main_button()
 }
 
 pub fn start_afresh() {
-  leave_invitation()
+  link.leave()
   begin(Game(random_number()))
 }
 
 pub fn start_trial() {
   // With the number of one that's in the history, it would be taken for that trial.
   var chosen = random_number()
-  while @trials.has(chosen) { chosen = random_number() }
-  leave_invitation()
+  while bests.trials.has(chosen) { chosen = random_number() }
+  link.leave()
   begin(Game.new_trial(chosen))
 }
 
 pub fn abandon() {
-  leave_invitation()
+  link.leave()
   switch_to(none)
 }
 
@@ -130,7 +105,7 @@ fn switch_to(next: Game?) {
 fn forget_unsaved() {
   forget_takebacks()
   @recalled = none
-  @look = none
+  look.end()
 }
 
 pub fn look_back(earlier: Size) {
@@ -147,12 +122,7 @@ fn update(change: fn(edit Game) -> Bool) -> Bool {
 }
 
 pub fn take_look() {
-  if not @is_looking and update(it => it.take_look()) {
-    @look = -settling_seconds
-
-    // On a phone, the player may have scrolled down to the button that began the look.
-    second_press.scroll_and_hold("yard")
-  }
+  if not look.is_under_way and update(it => it.take_look()) { look.begin() }
 }
 
 // Returns false if the change is refused.
@@ -168,41 +138,11 @@ fn forget_takebacks() { @takebacks = Takebacks() }
 pub fn reveal_wind() {
   if not (@can_reveal and update(it => it.reveal())) { return }
   forget_takebacks()
-  @look = none
+  look.end()
   if @card is some(marked) { sound.announce(marked.is_read()) }
-  if @game is some(played) and played.fewest_scraps() is not none {
-    @saved_best.change(it => it = fewest_scraps.after(it, played))
-  }
-
-  if @game is some(played) and played.is_trial() and played.is_complete() {
-    @saved_trials.change(it => it.add(played))
-  }
+  if @game is some(played) { bests.note_reveal(played) }
 }
 
 pub fn go_on() {
   if update(it => it.go_on()) { take_look() }
-}
-
-task run_look {
-  run while @is_looking and not @shows_help
-
-  var last_frame = await Window.next_frame()
-  loop {
-    now = await Window.next_frame()
-
-    // A hidden tab gets no frames, so a long gap counts as a short one and no scrap is missed.
-    seconds = (@look else return) + min(now - last_frame, 100.0) / 1000.0
-    last_frame = now
-    @look = if seconds < look_seconds { seconds } else { none }
-  }
-}
-
-// A hidden tab's look stands still, so its wind has to stop too.
-task sound_the_wind {
-  restart on @is_looking, @shows_help, sound.is_muted
-
-  loop {
-    sound.set_blowing(@is_looking and not @shows_help and Window.is_visible())
-    await Window.wait_for(["visibilitychange"])
-  }
 }

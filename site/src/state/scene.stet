@@ -6,7 +6,9 @@ import ../paint/ribbons
 import ../paint/scraps
 import ../rules/card { Card }
 import ../rules/scrap { look_seconds }
+import ./help
 import ./keys
+import ./look
 import ./pinning
 import ./play
 import ./showcase
@@ -64,10 +66,10 @@ fn paint_guessing(brush: Brush, age: F64) {
   if keys.aim is some(place) { pins.paint_aim(brush, place) }
 
   // Scraps that stood still behind the help could be studied for more than their moment.
-  if play.shows_help { return }
+  if help.is_open { return }
 
   // Scraps go over the pins, so that a pin never hides the evidence.
-  if play.look is some(elapsed) { scraps.paint(brush, play.yard.scraps, elapsed) }
+  if look.seconds is some(elapsed) { scraps.paint(brush, play.yard.scraps, elapsed) }
 }
 
 // The ribbons unroll under the pins, and the answers come once the player has seen them do it.

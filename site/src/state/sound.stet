@@ -2,6 +2,7 @@
 import browser
 import random
 import storage
+import ./look
 
 live setting = storage.slot("muted", false)
 pub live is_muted = @setting.value
@@ -26,7 +27,17 @@ action wake(context: AudioContext) {
   await context.resume() catch _ {}
 }
 
-pub fn set_blowing(is_blowing: Bool) {
+// A hidden tab's look stands still, so its wind has to stop too.
+task sound_the_wind {
+  restart on look.is_running, @is_muted
+
+  loop {
+    set_blowing(look.is_running and Window.is_visible())
+    await Window.wait_for(["visibilitychange"])
+  }
+}
+
+fn set_blowing(is_blowing: Bool) {
   if is_blowing and @wind_volume is none and speaker() is some(context) {
     @wind_volume = start_wind(context)
   }

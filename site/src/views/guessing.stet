@@ -4,6 +4,7 @@ import ../rules/game { Game, most_pins }
 import ../rules/pin { Pin }
 import ../rules/scrap { look_seconds }
 import ../rules/wind { Spin }
+import ../state/look
 import ../state/pinning
 import ../state/play
 import ../state/second_press
@@ -65,9 +66,9 @@ view Looks(left: Int) {
     <progress
       aria-label="The look"
       max={look_seconds}
-      value={max(play.look else 0.0, 0.0)}
+      value={max(look.seconds else 0.0, 0.0)}
     ></progress>
-    <button disabled={play.is_looking or left == 0} on.click={play.take_look()}>
+    <button disabled={look.is_under_way or left == 0} on.click={play.take_look()}>
       <Icon name={icons.eye}/>
       "Look again"
     </button>

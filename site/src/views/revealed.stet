@@ -2,6 +2,7 @@
 import ../rules/card { Card, Mark }
 import ../rules/game { Game }
 import ../rules/weather { Weather }
+import ../state/help
 import ../state/play
 import ../state/scene
 import ../state/second_press
@@ -15,8 +16,8 @@ pub view Revealed(playing: Game, marked: Card) {
   // take it from someone who has turned to the help meanwhile.
   task hold_and_then_focus {
     second_press.hold_main_button()
-    await until not second_press.is_main_button_held or play.shows_help
-    @takes_focus = not play.shows_help
+    await until not second_press.is_main_button_held or help.is_open
+    @takes_focus = not help.is_open
   }
 
   <hgroup role="status">

@@ -1,7 +1,8 @@
 // The panel at the end, which says how little evidence the player needed.
-import browser
 import icons { Icon }
 import ../rules/game { Game }
+import ../state/bests
+import ../state/link
 import ../state/play
 import ../state/second_press
 import ../wording
@@ -14,12 +15,12 @@ pub view Summary(finished: Game) {
   action copy_challenge() {
     restart if running
 
-    link = "{window.location.origin}{window.location.pathname}?wind={finished.number}"
-    is_copied = await Clipboard.write("{wording.boast(finished)}\n{link}")
+    address = link.to_course(finished.number)
+    is_copied = await Clipboard.write("{wording.boast(finished)}\n{address}")
     @notice = if is_copied {
       "Copied. The link deals the same eight yards."
     } else {
-      "This browser wouldn't copy it. The link is {link}"
+      "This browser wouldn't copy it. The link is {address}"
     }
 
     Window.scroll_into_view("copied")
@@ -36,12 +37,15 @@ pub view Summary(finished: Game) {
   </hgroup>
   <p class="hint">
     "A yard counts if it had whirls, and you pinned each with its spin, and nothing else."
-    if play.best is some(best) { " Your best ever is {best}." }
+    if bests.scraps is some(best) { " Your best ever is {best}." }
   </p>
   <Gallery finished={finished}/>
   <div class="row">
     // The second half of a double click on the button that led here mustn't throw the results away.
-    <button class="primary" on.click={if not second_press.is_repeated_click(event) { play.start_afresh() }}>
+    <button
+      class="primary"
+      on.click={if not second_press.is_repeated_click(event) { play.start_afresh() }}
+    >
       "Play a new wind"
     </button>
     <button on.click={if not second_press.is_repeated_click(event) { play.start_trial() }}>

@@ -1,6 +1,7 @@
 // The panel at the end of a trial, which gives the player's limit.
 import ../rules/game { Game }
 import ../rules/slips
+import ../state/bests
 import ../state/play
 import ../state/second_press
 import ../wording
@@ -25,7 +26,10 @@ pub view TrialEnd(finished: Game) {
   <TrialPath finished={finished}/>
   <div class="row">
     // The second half of a double click on the button that led here mustn't throw the results away.
-    <button class="primary" on.click={if not second_press.is_repeated_click(event) { play.start_trial() }}>
+    <button
+      class="primary"
+      on.click={if not second_press.is_repeated_click(event) { play.start_trial() }}
+    >
       "Find your limit"
     </button>
     <button on.click={if not second_press.is_repeated_click(event) { play.start_afresh() }}>
@@ -57,15 +61,15 @@ view Fooled(finished: Game) {
 }
 
 view PastTrials() {
-  if play.trials.recent.is_empty() { return }
+  if bests.trials.recent.is_empty() { return }
 
   <h3 id="past-title">"Your latest trials, newest first"</h3>
   <ol class="past" aria-labelledby="past-title">
-    for index, outcome in play.trials.recent.reversed() key index {
+    for index, outcome in bests.trials.recent.reversed() key index {
       <li>
         if outcome.limit is some(step) { "Step {step}" } else { "No limit yet" }
       </li>
     }
   </ol>
-  if play.trials.best is some(best) { <p class="best">{wording.best_limit(best)}</p> }
+  if bests.trials.best is some(best) { <p class="best">{wording.best_limit(best)}</p> }
 }

@@ -1,5 +1,7 @@
 // The panel on the first screen.
 import ../rules/game { Game }
+import ../state/bests
+import ../state/link
 import ../state/play
 import ../wording
 import ./field_guide { FieldGuide }
@@ -11,15 +13,15 @@ pub view Welcome() {
   <FieldGuide/>
   <p class="hint">
     "There are eight yards, each with fewer scraps. How few do you need?"
-    if play.best is some(best) { " Your best is {best}." }
-    if play.invitation is not none { " This link deals the same yards that its sender played." }
+    if bests.scraps is some(best) { " Your best is {best}." }
+    if link.invitation is not none { " This link deals the same yards that its sender played." }
   </p>
   if play.set_aside is some(unfinished) {
     <WayBack unfinished={unfinished}/>
   } else {
     <p class="hint">
       "Or find your limit, in a trial that gets harder as you read yards and easier as you slip."
-      if play.trials.best is some(best) { " {wording.best_limit(best)}" }
+      if bests.trials.best is some(best) { " {wording.best_limit(best)}" }
     </p>
     <div class="choices">
       <button class="primary large" autofocus on.click={play.start()}>"Start watching"</button>

@@ -9,7 +9,7 @@ import ../state/play
 import ../wording
 import ./field_guide { FieldGuide }
 
-pub view Help(on.close) {
+pub view HelpDialog(on.close) {
   <dialog.Dialog class="help" aria-labelledby="help-title" on.close={on.close()}>
     <h2 id="help-title" tabindex="-1" autofocus>"How to read the wind"</h2>
     <div class="columns">
