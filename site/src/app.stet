@@ -6,6 +6,7 @@ import ./state/keys
 import ./state/play
 import ./state/second_press
 import ./state/sound
+import ./state/viewed
 import ./views/guessing { Guessing }
 import ./views/help_dialog { HelpDialog }
 import ./views/ladder { Ladder }
@@ -49,7 +50,7 @@ view Page() {
 view Panel(playing: Game) {
   match playing.stage {
     :guessing => <Guessing playing={playing}/>
-    :revealed => if play.card is some(marked) { <Revealed playing={playing} marked={marked}/> }
+    :revealed => if viewed.card is some(marked) { <Revealed playing={playing} marked={marked}/> }
     :finished if playing.is_trial() => <TrialEnd finished={playing}/>
     :finished => <Summary finished={playing}/>
   }

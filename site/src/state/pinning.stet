@@ -6,7 +6,7 @@ import ../rules/ground
 import ../rules/pin { Pin }
 import ../rules/vector { Vector }
 import ../rules/wind { Spin }
-import ./look
+import ./advice
 import ./play
 import ./second_press
 import ./sound
@@ -17,20 +17,6 @@ pub var spin = Spin.clockwise
 pub var press: Gesture? = none
 var pressing_pointer = 0
 
-// Why the last press placed no pin. It shows for a few seconds, in place of the hint.
-pub var advice: Text? = none
-
-action advise(words: Text) {
-  restart if running
-
-  @advice = words
-
-  // In a short window, scrolling to it would hide some of the look.
-  if not look.is_under_way { second_press.scroll_and_hold("hint") }
-  await sleep(5s)
-  @advice = none
-}
-
 pub fn choose_spin(chosen: Spin) { @spin = chosen }
 
 // Any other change ends a press, since it may have renumbered the pin that's held.
@@ -39,7 +25,7 @@ pub fn apply(change: PinChange) {
   if play.change_pins(change) {
     sound.knock()
   } else if change is :add(_) and play.is_guessing {
-    advise("You have only {most_pins} pins. Move one, or take one out.")
+    advice.give("You have only {most_pins} pins. Move one, or take one out.")
   }
 }
 
@@ -75,7 +61,7 @@ pub fn end_press(event: PointerEvent) {
   if outcome is some(change) {
     apply(change)
   } else {
-    advise("To place a pin, tap the yard or draw a whole loop.")
+    advice.give("To place a pin, tap the yard or draw a whole loop.")
   }
 }
 
@@ -83,14 +69,7 @@ pub fn cancel_press(event: PointerEvent) {
   if event.id == @pressing_pointer { @press = none }
 }
 
-// A press that's still held when the answer is given, or the game abandoned, belongs to no yard.
-// Nor does advice about an earlier one.
-task drop_late_press {
-  restart on play.is_guessing, play.number
-
-  @press = none
-  @advice = none
-}
+pub fn drop_press() { @press = none }
 
 // The pins as they're drawn, where one that's being dragged follows the pointer.
 pub fn shown_pins() -> List<Pin> {

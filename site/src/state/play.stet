@@ -1,10 +1,8 @@
 // The game or trial that's being played in this tab, and the moves that change it.
 import storage
-import ../rules/card { Card }
 import ../rules/course { Number }
-import ../rules/game { Game, PinChange, deal, looks_per_yard }
+import ../rules/game { Game, PinChange, looks_per_yard }
 import ../rules/pin { Pin }
-import ../rules/ribbon
 import ../rules/save
 import ../rules/takebacks { Takebacks }
 import ./bests
@@ -12,6 +10,7 @@ import ./link
 import ./look
 import ./second_press
 import ./sound
+import ./unsaved
 
 // It's kept for the tab, so a reload doesn't lose it, and two tabs don't share it.
 live saved = storage.slot<Game?>(
@@ -20,16 +19,14 @@ live saved = storage.slot<Game?>(
   from_text: save.read,
   area: :session,
   // Back can return to a page whose game has since been played on, or replaced, by another page.
-  on.outside_change: forget_unsaved(),
+  on.outside_change: unsaved.forget_game(),
 )
 
 // A link sets aside a trial, or a game of another course.
-pub live game: Game? = if link.invitation is none
-    or link.invitation == @saved.value?.link_number() {
-  @saved.value
-} else {
-  none
-}
+live is_link_to_another =
+  link.invitation is not none and link.invitation != @saved.value?.link_number()
+
+pub live game: Game? = if @is_link_to_another { none } else { @saved.value }
 
 // An unfinished game that a link has set aside, and that starting the link's course would end.
 pub live set_aside: Game? = if @game is none and @saved.value?.stage != some(:finished) {
@@ -38,26 +35,12 @@ pub live set_aside: Game? = if @game is none and @saved.value?.stage != some(:fi
   none
 }
 
+pub live number = @game?.number else 1
 pub live is_guessing = @game?.stage == some(:guessing)
 pub live pins: List<Pin> = @game?.pins else []
 
 var takebacks = Takebacks()
 pub live can_undo = @is_guessing and not @takebacks.earlier.is_empty()
-
-// An earlier yard that the player has chosen to see again, once the game is over.
-var recalled: Size? = none
-
-pub live number = @game?.number else 1
-pub live round = @recalled else (@game?.round else 0)
-live step = @game?.step_in(@round)
-pub live yard = deal(@number, @round, @step)
-pub live ribbons = ribbon.weave(@yard.weather)
-
-// Until the end, the yard that's drawn is the one that the panel names and that pins are marked in.
-tested claim if @game is some(playing) and playing.stage != :finished { @round == playing.round }
-
-// The marking of the yard that shows, once it has been revealed.
-pub live card: Card? = @game?.cards.get(@round)
 
 // Nobody can answer until the yard's first look is over.
 pub live can_reveal =
@@ -98,19 +81,7 @@ fn begin(take chosen: Game) {
 
 fn switch_to(next: Game?) {
   @saved.set(next)
-  forget_unsaved()
-}
-
-// All that the page keeps beside the saved game is about that game, and means nothing in another.
-fn forget_unsaved() {
-  forget_takebacks()
-  @recalled = none
-  look.end()
-}
-
-pub fn look_back(earlier: Size) {
-  @recalled = earlier
-  Window.scroll_into_view("yard")
+  unsaved.forget_game()
 }
 
 // Changes the game if there is one, and saves it. Returns what `change` does.
@@ -133,14 +104,14 @@ pub fn change_pins(change: PinChange) -> Bool {
 // Returns false if there's nothing to take back.
 pub fn undo() -> Bool { update(it => @takebacks.undo(edit it)) }
 
-fn forget_takebacks() { @takebacks = Takebacks() }
+pub fn forget_takebacks() { @takebacks = Takebacks() }
 
 pub fn reveal_wind() {
   if not (@can_reveal and update(it => it.reveal())) { return }
-  forget_takebacks()
-  look.end()
-  if @card is some(marked) { sound.announce(marked.is_read()) }
-  if @game is some(played) { bests.note_reveal(played) }
+  unsaved.forget_guessing()
+  played = @game else return
+  sound.announce(played.cards[played.round].is_read())
+  bests.note_reveal(played)
 }
 
 pub fn go_on() {

@@ -12,6 +12,7 @@ import ./look
 import ./pinning
 import ./play
 import ./showcase
+import ./viewed
 
 const unroll_seconds = 1.6
 
@@ -19,18 +20,11 @@ const unroll_seconds = 1.6
 pub live is_night = if play.game is none { showcase.shows_ribbons } else { not play.is_guessing }
 
 // The picture's animation starts over whenever this changes.
-pub live subject = (@is_night, play.round)
+pub live subject = (@is_night, viewed.round)
 
 pub var shows_tracks = false
 
 pub fn show_tracks(is_on: Bool) { @shows_tracks = is_on }
-
-// Each reveal begins with the ribbons at full strength.
-task hide_tracks {
-  restart on play.is_guessing
-
-  @shows_tracks = false
-}
 
 // `elapsed` is how many seconds it's been since the subject changed.
 pub fn paint(brush: Brush, elapsed: F64) {
@@ -38,7 +32,7 @@ pub fn paint(brush: Brush, elapsed: F64) {
   age = if showcase.prefers_less_motion() { 2.0 * unroll_seconds } else { elapsed }
   if play.game is none {
     paint_showcase(brush, age)
-  } else if play.card is some(marked) {
+  } else if viewed.card is some(marked) {
     if @shows_tracks {
       paint_evidence(brush, marked, age)
     } else {
@@ -69,27 +63,30 @@ fn paint_guessing(brush: Brush, age: F64) {
   if help.is_open { return }
 
   // Scraps go over the pins, so that a pin never hides the evidence.
-  if look.seconds is some(elapsed) { scraps.paint(brush, play.yard.scraps, elapsed) }
+  if look.seconds is some(elapsed) { scraps.paint(brush, viewed.yard.scraps, elapsed) }
 }
 
 // The ribbons unroll under the pins, and the answers come once the player has seen them do it.
 fn paint_reveal(brush: Brush, marked: Card, age: F64) {
-  ribbons.paint(brush, play.ribbons, age / unroll_seconds, age)
-  brush.faded(age - 0.5, () => ribbons.paint_hat(brush, play.ribbons, age))
+  ribbons.paint(brush, viewed.ribbons, age / unroll_seconds, age)
+  brush.faded(age - 0.5, () => ribbons.paint_hat(brush, viewed.ribbons, age))
   paint_heads(brush, marked)
-  brush.faded(answer_opacity(age), () => answers.paint(brush, play.yard.weather, marked.marks, age))
+  brush.faded(
+    answer_opacity(age),
+    () => answers.paint(brush, viewed.yard.weather, marked.marks, age),
+  )
 }
 
 // The reveal with its tracks. They go on last, so that nothing hides them. Next come the eyes, so
 // that a pin with the wrong spin can't pass for one, and the rest is dimmed behind them.
 fn paint_evidence(brush: Brush, marked: Card, age: F64) {
-  shown = play.yard.weather
-  brush.faded(0.5, () => ribbons.paint(brush, play.ribbons, age / unroll_seconds, age))
+  shown = viewed.yard.weather
+  brush.faded(0.5, () => ribbons.paint(brush, viewed.ribbons, age / unroll_seconds, age))
   paint_heads(brush, marked)
   brush.faded(answer_opacity(age), () => answers.paint_all_but_eyes(brush, shown, marked.marks))
   brush.dim(0.5)
   brush.faded(answer_opacity(age), () => answers.paint_small_eyes(brush, shown.eyes, age))
-  scraps.paint_tracks(brush, play.yard.scraps, shown.eyes)
+  scraps.paint_tracks(brush, viewed.yard.scraps, shown.eyes)
 }
 
 fn answer_opacity(age: F64) -> F64 { 2.0 * (age - 1.1) }

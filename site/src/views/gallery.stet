@@ -7,7 +7,7 @@ import ../rules/card { Card }
 import ../rules/course
 import ../rules/game { Game }
 import ../rules/ribbon
-import ../state/play
+import ../state/viewed
 import ../wording
 
 pub view Gallery(finished: Game) {
@@ -28,8 +28,8 @@ view Thumbnail(finished: Game, round: Size, marked: Card) {
     class="plain"
     class.read={marked.is_read()}
     aria-label={wording.recollection(finished, round)}
-    aria-pressed={round == play.round}
-    on.click={play.look_back(round)}
+    aria-pressed={round == viewed.round}
+    on.click={viewed.look_back(round)}
   >
     <canvas aria-hidden="true" on.mount={await keep_painted(element, finished, round)}></canvas>
     <span>

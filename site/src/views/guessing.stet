@@ -4,6 +4,7 @@ import ../rules/game { Game, most_pins }
 import ../rules/pin { Pin }
 import ../rules/scrap { look_seconds }
 import ../rules/wind { Spin }
+import ../state/advice
 import ../state/look
 import ../state/pinning
 import ../state/play
@@ -17,13 +18,13 @@ pub view Guessing(playing: Game) {
     <h2>{wording.evidence_in(playing, playing.round)}</h2>
   </hgroup>
   <div id="hint" class="hint layers">
-    <p class.unseen={pinning.advice is not none or not playing.pins.is_empty()}>
+    <p class.unseen={advice.words is not none or not playing.pins.is_empty()}>
       "Tap the yard to pin an eye, or draw a loop round it the way that it spins."
     </p>
-    <p class.unseen={pinning.advice is not none or playing.pins.is_empty()}>
+    <p class.unseen={advice.words is not none or playing.pins.is_empty()}>
       "Tap a pin to reverse it. Drag it to move it, or over the fence to take it out."
     </p>
-    <p class="notice" role="status">{pinning.advice else ""}</p>
+    <p class="notice" role="status">{advice.words else ""}</p>
   </div>
   <div class="tools">
     <button disabled={not play.can_undo} on.click={pinning.undo()}>

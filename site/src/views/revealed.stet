@@ -6,6 +6,7 @@ import ../state/help
 import ../state/play
 import ../state/scene
 import ../state/second_press
+import ../state/viewed
 import ../wording
 import ./spin_icon { SpinIcon }
 
@@ -24,7 +25,7 @@ pub view Revealed(playing: Game, marked: Card) {
     <p>"{wording.yard_title(playing)} · {wording.evidence_in(playing, playing.round)}"</p>
     <h2>{wording.verdict(marked)}</h2>
   </hgroup>
-  <Results marked={marked} shown={play.yard.weather}/>
+  <Results marked={marked} shown={viewed.yard.weather}/>
   <div class="onward">
     <TracksSwitch/>
     <button

@@ -5,6 +5,7 @@ import ../state/bests
 import ../state/link
 import ../state/play
 import ../state/second_press
+import ../state/viewed
 import ../wording
 import ./gallery { Gallery }
 import ./revealed { Results, TracksSwitch }
@@ -56,8 +57,8 @@ pub view Summary(finished: Game) {
     </button>
   </div>
   <p id="copied" class="notice" role="status">{@notice}</p>
-  if play.card is some(marked) {
-    <Results marked={marked} shown={play.yard.weather}/>
+  if viewed.card is some(marked) {
+    <Results marked={marked} shown={viewed.yard.weather}/>
     <TracksSwitch/>
   }
 }

@@ -4,6 +4,7 @@ import ../rules/slips
 import ../state/bests
 import ../state/play
 import ../state/second_press
+import ../state/viewed
 import ../wording
 import ./gallery { Gallery }
 import ./path { TrialPath }
@@ -40,9 +41,9 @@ pub view TrialEnd(finished: Game) {
   <PastTrials/>
   <h3>"Look back at a yard"</h3>
   <Gallery finished={finished}/>
-  if play.card is some(marked) and finished.step_in(play.round) is some(step) {
-    <p class="hint">"Yard {play.round + 1} was at {wording.step_name(step)}."</p>
-    <Results marked={marked} shown={play.yard.weather}/>
+  if viewed.card is some(marked) and finished.step_in(viewed.round) is some(step) {
+    <p class="hint">"Yard {viewed.round + 1} was at {wording.step_name(step)}."</p>
+    <Results marked={marked} shown={viewed.yard.weather}/>
     <TracksSwitch/>
   }
 }
