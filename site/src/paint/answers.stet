@@ -1,4 +1,4 @@
-// What the reveal writes over the ribbons: the eyes, the decoys, and how each pin did.
+// What the reveal writes over the ribbons: the decoys, the whirls' names, and how each pin did.
 import browser
 import math { pi }
 import ../rules/card { Mark }
@@ -10,48 +10,18 @@ import ../wording
 import ./brush { Brush, xy }
 import ./pins { chalk, color_of, ink }
 
-const backing = "rgb(10 16 34 / 0.86)"
+pub const backing = "rgb(10 16 34 / 0.86)"
 const decoy_color = "#cfd6ea"
 
-pub fn paint(brush: Brush, shown: Weather, marks: [Mark], seconds: F64) {
-  paint_decoys(brush, shown)
-  for eye in shown.eyes { paint_eye(brush, eye, seconds) }
-  paint_names_and_marks(brush, shown, marks)
-}
-
-pub fn paint_all_but_eyes(brush: Brush, shown: Weather, marks: [Mark]) {
-  paint_decoys(brush, shown)
-  paint_names_and_marks(brush, shown, marks)
-}
-
-// These fit inside the tracks that pass an eye, and are solid enough to show between hundreds.
-pub fn paint_small_eyes(brush: Brush, eyes: [Eye], seconds: F64) {
-  for eye in eyes {
-    pins.paint_broad_arrows(brush, eye.place, eye.spin, seconds)
-    brush.at(eye.place, 0.0, () => {
-      brush.disc(Vector {}, 9.0, ink)
-      brush.disc(Vector {}, 7.5, color_of(eye.spin))
-    })
-  }
-}
-
-fn paint_decoys(brush: Brush, shown: Weather) {
+pub fn paint_decoys(brush: Brush, shown: Weather) {
   for parting in shown.partings { paint_parting(brush, parting) }
   for bend in shown.bends { paint_bend(brush, bend) }
 }
 
-fn paint_names_and_marks(brush: Brush, shown: Weather, marks: [Mark]) {
-  for whirl, eye in shown.eyes {
+pub fn paint_names(brush: Brush, eyes: [Eye]) {
+  for whirl, eye in eyes {
     paint_label(brush, eye.place, 56.0, wording.whirl_name(whirl), color_of(eye.spin))
   }
-
-  for index, mark in marks { paint_mark(brush, mark, index + 1, shown.eyes) }
-}
-
-fn paint_eye(brush: Brush, eye: Eye, seconds: F64) {
-  brush.at(eye.place, 0.0, () => brush.disc(Vector {}, 40.0, backing))
-  pins.paint_arrows(brush, eye.place, eye.spin, 30.0, seconds)
-  brush.at(eye.place, 0.0, () => brush.disc(Vector {}, 6.0, color_of(eye.spin)))
 }
 
 // Two arrows come in, and two go out along the parting's exit.
@@ -82,8 +52,8 @@ fn paint_bend(brush: Brush, bend: weather.Bend) {
   paint_label(brush, bend.place, 44.0, "bend", decoy_color)
 }
 
-// A pin is tied to the eye that it claims, and a stray is crossed out.
-fn paint_mark(brush: Brush, mark: Mark, number: Int, eyes: [Eye]) {
+// A pin is tied to the eye that it claims, and a stray is crossed out. Its head goes on top.
+pub fn paint_mark(brush: Brush, mark: Mark, number: Int, eyes: [Eye]) {
   if mark.hit is some(hit) and eyes.get(hit.whirl) is some(eye) {
     brush.line([mark.pin.place, eye.place], 7.0 * brush.zoom, ink)
     brush.line([mark.pin.place, eye.place], 3.0 * brush.zoom, chalk)

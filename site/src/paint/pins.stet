@@ -40,28 +40,8 @@ pub fn paint_arrows(brush: Brush, place: Vector, spin: Spin, radius: F64, second
   }
 }
 
-// The same, but close in, and with solid heads that are wider than any line that may cross them.
-pub fn paint_broad_arrows(brush: Brush, place: Vector, spin: Spin, seconds: F64) {
-  shaft = arrow_path(spin, 19.0, seconds)[..=6]
-  head = broad_head(shaft[6], spin)
-  for angle in [0.0, pi] {
-    brush.at(place, angle, () => {
-      brush.line(shaft, 9.0, ink)
-      brush.line(head, 3.0, ink)
-      brush.line(shaft, 6.0, color_of(spin))
-      brush.shape(head, color_of(spin))
-    })
-  }
-}
-
-// The outline of a triangle that stands across `neck`, from its tip and back.
-fn broad_head(neck: Vector, spin: Spin) -> List<Vector> {
-  tip = neck + neck.turned().with_length(15.0 * spin.sign)
-  [tip, neck * 0.55, neck * 1.45, tip]
-}
-
 // One arrow, from its tail to its head.
-fn arrow_path(spin: Spin, radius: F64, seconds: F64) -> List<Vector> {
+pub fn arrow_path(spin: Spin, radius: F64, seconds: F64) -> List<Vector> {
   List.filled_by(9, i => Vector.polar(spin.sign * (1.6 * seconds + 0.26 * F64(i)), radius))
 }
 

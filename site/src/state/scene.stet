@@ -1,6 +1,7 @@
 // What the canvas shows in each frame.
 import ../paint/answers
 import ../paint/brush { Brush }
+import ../paint/eyes
 import ../paint/pins
 import ../paint/ribbons
 import ../paint/scraps
@@ -33,11 +34,7 @@ pub fn paint(brush: Brush, elapsed: F64) {
   if play.game is none {
     paint_showcase(brush, age)
   } else if viewed.card is some(marked) {
-    if @shows_tracks {
-      paint_evidence(brush, marked, age)
-    } else {
-      paint_reveal(brush, marked, age)
-    }
+    paint_reveal(brush, marked, age)
   } else {
     paint_guessing(brush, age)
   }
@@ -47,7 +44,12 @@ fn paint_showcase(brush: Brush, age: F64) {
   if showcase.shows_ribbons {
     ribbons.paint(brush, showcase.ribbons, age / unroll_seconds, age)
     brush.faded(age, () => ribbons.paint_hat(brush, showcase.ribbons, age))
-    brush.faded(answer_opacity(age), () => answers.paint(brush, showcase.sample.weather, [], age))
+    brush.faded(answer_opacity(age), () => {
+      shown = showcase.sample.weather
+      answers.paint_decoys(brush, shown)
+      eyes.paint_large(brush, shown.eyes, age)
+      answers.paint_names(brush, shown.eyes)
+    })
   } else {
     brush.faded(1.0 - age, () => ribbons.paint(brush, showcase.ribbons, 1.0, age + 6.0))
     scraps.paint(brush, showcase.sample.scraps, age.floor_mod(look_seconds))
@@ -66,31 +68,33 @@ fn paint_guessing(brush: Brush, age: F64) {
   if look.seconds is some(elapsed) { scraps.paint(brush, viewed.yard.scraps, elapsed) }
 }
 
-// The ribbons unroll under the pins, and the answers come once the player has seen them do it.
+// These are all of a reveal's layers, from the bottom up.
 fn paint_reveal(brush: Brush, marked: Card, age: F64) {
-  ribbons.paint(brush, viewed.ribbons, age / unroll_seconds, age)
-  brush.faded(age - 0.5, () => ribbons.paint_hat(brush, viewed.ribbons, age))
-  paint_heads(brush, marked)
-  brush.faded(
-    answer_opacity(age),
-    () => answers.paint(brush, viewed.yard.weather, marked.marks, age),
-  )
-}
-
-// The reveal with its tracks. They go on last, so that nothing hides them. Next come the eyes, so
-// that a pin with the wrong spin can't pass for one, and the rest is dimmed behind them.
-fn paint_evidence(brush: Brush, marked: Card, age: F64) {
   shown = viewed.yard.weather
-  brush.faded(0.5, () => ribbons.paint(brush, viewed.ribbons, age / unroll_seconds, age))
-  paint_heads(brush, marked)
-  brush.faded(answer_opacity(age), () => answers.paint_all_but_eyes(brush, shown, marked.marks))
-  brush.dim(0.5)
-  brush.faded(answer_opacity(age), () => answers.paint_small_eyes(brush, shown.eyes, age))
-  scraps.paint_tracks(brush, viewed.yard.scraps, shown.eyes)
-}
+  ribbon_opacity = if @shows_tracks { 0.5 } else { 1.0 }
+  brush.faded(ribbon_opacity, () => ribbons.paint(brush, viewed.ribbons, age / unroll_seconds, age))
+  if not @shows_tracks {
+    brush.faded(age - 0.5, () => ribbons.paint_hat(brush, viewed.ribbons, age))
+  }
 
-fn answer_opacity(age: F64) -> F64 { 2.0 * (age - 1.1) }
-
-fn paint_heads(brush: Brush, marked: Card) {
+  // These heads keep the pins in sight until the answers have faded in. Each mark then has its head
+  // again, since a marker, a tie or a cross may have covered this one.
   for index, mark in marked.marks { pins.paint_head(brush, mark.pin, index + 1) }
+  brush.faded(answer_opacity(age), () => {
+    answers.paint_decoys(brush, shown)
+    if not @shows_tracks { eyes.paint_large(brush, shown.eyes, age) }
+    answers.paint_names(brush, shown.eyes)
+    for index, mark in marked.marks { answers.paint_mark(brush, mark, index + 1, shown.eyes) }
+  })
+
+  // The eyes go over the dimmed pins, so that one with the wrong spin can't pass for an eye. The
+  // tracks go last, so that nothing hides them.
+  if @shows_tracks {
+    brush.dim(0.5)
+    brush.faded(answer_opacity(age), () => eyes.paint_small(brush, shown.eyes, age))
+    scraps.paint_tracks(brush, viewed.yard.scraps, shown.eyes)
+  }
 }
+
+// The answers come once the player has seen the ribbons unroll.
+fn answer_opacity(age: F64) -> F64 { 2.0 * (age - 1.1) }
