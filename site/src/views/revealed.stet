@@ -11,14 +11,19 @@ import ../wording
 import ./spin_icon { SpinIcon }
 
 pub view Revealed(playing: Game, marked: Card) {
-  var takes_focus = false
+  var wants_focus = false
 
-  // The button may be where Reveal just was. It can't have the focus while it's held, and doesn't
-  // take it from someone who has turned to the help meanwhile.
-  task hold_and_then_focus {
+  // The button may be where Reveal just was. It takes the focus once it's no longer held.
+  task hold_on_arrival {
     second_press.hold_main_button()
-    await until not second_press.is_main_button_held or help.is_open
-    @takes_focus = not help.is_open
+    @wants_focus = true
+  }
+
+  // The help holds it too, but then the focus goes back to the help's own button.
+  task yield_to_help {
+    run while help.is_open
+
+    @wants_focus = false
   }
 
   <hgroup role="status">
@@ -31,7 +36,7 @@ pub view Revealed(playing: Game, marked: Card) {
     <button
       class="primary large"
       disabled={second_press.is_main_button_held}
-      autofocus={@takes_focus}
+      autofocus={@wants_focus and not second_press.is_main_button_held}
       on.click={play.go_on()}
     >
       {wording.way_on(playing, marked)}
