@@ -1,14 +1,12 @@
 // The panel once the wind has been shown, which accounts for every pin and every whirl.
-import ../rules/card { Card, Mark }
+import ../rules/card { Card }
 import ../rules/game { Game }
-import ../rules/weather { Weather }
 import ../state/help
 import ../state/play
-import ../state/scene
 import ../state/second_press
 import ../state/viewed
 import ../wording
-import ./spin_icon { SpinIcon }
+import ./results { Results, TracksSwitch }
 
 pub view Revealed(playing: Game, marked: Card) {
   var wants_focus = false
@@ -42,54 +40,4 @@ pub view Revealed(playing: Game, marked: Card) {
       {wording.way_on(playing, marked)}
     </button>
   </div>
-}
-
-pub view Results(marked: Card, shown: Weather) {
-  <ul class="rows" aria-label="Results">
-    for index, mark in marked.marks key index {
-      <MarkRow number={index + 1} mark={mark} shown={shown}/>
-    }
-    for whirl, eye in shown.eyes key whirl {
-      if marked.is_claimed(whirl) { continue }
-      <li>
-        <SpinIcon spin={eye.spin}/>
-        <div class="grow">
-          {wording.whirl_name(whirl)} <small>"Missed. It spins {eye.spin.label}."</small>
-        </div>
-        <b>"0"</b>
-      </li>
-    }
-    if marked.is_calm() and marked.is_read() {
-      <li>
-        <div class="grow">"No pins" <small>"There were only bends and partings."</small></div>
-        <b>{wording.signed(marked.points)}</b>
-      </li>
-    }
-    <li class="total">
-      <div class="grow">"This yard"</div>
-      <b>"{wording.number(marked.points)} of {marked.possible_points()}"</b>
-    </li>
-  </ul>
-}
-
-pub view TracksSwitch() {
-  <label>
-    <input
-      type="checkbox"
-      role="switch"
-      checked={scene.shows_tracks}
-      on.change={scene.show_tracks(checked)}
-    />
-    "Show what the scraps told you"
-  </label>
-}
-
-view MarkRow(number: Int, mark: Mark, shown: Weather) {
-  (title, reason) = wording.fate(mark, shown)
-
-  <li>
-    <div class="pin {mark.pin.spin.name}">{number}</div>
-    <div class="grow">{title} <small>{reason}</small></div>
-    <b class.loss={mark.points < 0}>{wording.signed(mark.points)}</b>
-  </li>
 }

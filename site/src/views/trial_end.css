@@ -1,6 +1,4 @@
-hgroup { outline: none }
 h2 span { display: block; font-size: 1.25rem; line-height: 1.5 }
-.row button { flex: 1 }
 h3 { margin: 0.5rem 0 0; font: 600 1.2rem var(--font-heading) }
 
 .slips { display: grid; gap: 0.25rem; margin: 0 }

@@ -2,50 +2,29 @@
 import ../rules/game { Game }
 import ../rules/slips
 import ../state/bests
-import ../state/play
-import ../state/second_press
-import ../state/viewed
 import ../wording
+import ./ending { EndHeading, RecalledYard, StartAgain }
 import ./gallery { Gallery }
 import ./path { TrialPath }
-import ./revealed { Results, TracksSwitch }
 
 pub view TrialEnd(finished: Game) {
-  <hgroup tabindex="-1" autofocus>
-    <p>
-      "{wording.number(finished.points())} of {wording.number(finished.possible_points())} points"
-    </p>
+  <EndHeading finished={finished}>
     if finished.limit() is some(step) {
       <h2>"Your limit is step {step}" <span>{wording.evidence_at(step)}</span></h2>
     } else {
       <h2>"No limit yet"</h2>
     }
-  </hgroup>
+  </EndHeading>
   <p class="hint">
     "A limit is the hardest step where you read at least two yards with whirls, and no fewer than you misread."
   </p>
   <TrialPath finished={finished}/>
-  <div class="row">
-    // The second half of a double click on the button that led here mustn't throw the results away.
-    <button
-      class="primary"
-      on.click={if not second_press.is_repeated_click(event) { play.start_trial() }}
-    >
-      "Find your limit"
-    </button>
-    <button on.click={if not second_press.is_repeated_click(event) { play.start_afresh() }}>
-      "Play the eight yards"
-    </button>
-  </div>
+  <StartAgain finished={finished}/>
   <Fooled finished={finished}/>
   <PastTrials/>
   <h3>"Look back at a yard"</h3>
   <Gallery finished={finished}/>
-  if viewed.card is some(marked) and finished.step_in(viewed.round) is some(step) {
-    <p class="hint">"Yard {viewed.round + 1} was at {wording.step_name(step)}."</p>
-    <Results marked={marked} shown={viewed.yard.weather}/>
-    <TracksSwitch/>
-  }
+  <RecalledYard finished={finished}/>
 }
 
 view Fooled(finished: Game) {

@@ -1,0 +1,2 @@
+hgroup { outline: none }
+.row :global(button) { flex: 1 }
