@@ -17,7 +17,13 @@ import ./views/trial_end { TrialEnd }
 import ./views/welcome { Welcome }
 
 view Page() {
-  <main on.keydown={keys.press(event)} on.pointerup={second_press.note_release_elsewhere(event)}>
+  live under_way: Game? = if play.game?.stage == some(:finished) { none } else { play.game }
+
+  <main
+    class.in-trial={@under_way?.is_trial() == true}
+    on.keydown={keys.press(event)}
+    on.pointerup={second_press.note_release_elsewhere(event)}
+  >
     <header>
       <div class="row">
         <h1>"Find the Eye of It"</h1>
@@ -31,10 +37,10 @@ view Page() {
           <Icon name={icons.circle_question_mark}/>
         </Tool>
       </div>
-      if play.game is some(playing) and playing.stage != :finished { <Ladder playing={playing}/> }
+      if @under_way is some(playing) { <Ladder playing={playing}/> }
     </header>
     <Stage/>
-    <section class="panel">
+    <section class="panel" class.guessing={play.is_guessing}>
       if play.game is some(playing) {
         // Back can bring another game, which mustn't inherit this one's pictures or link.
         <Panel key={playing.number} playing={playing}/>

@@ -42,7 +42,7 @@ pub view Guessing(playing: Game) {
     }
   </div>
   <button
-    class="primary large"
+    class="primary large answer"
     disabled={not play.can_reveal or second_press.is_main_button_held}
     on.click={play.reveal_wind()}
   >

@@ -1,0 +1,1 @@
+.spin { display: inline-flex; color: var(--spin) }
