@@ -111,7 +111,8 @@ Decoys get such scraps too while there are any left, so that a cluster isn't a c
   loop is one change, even a drag that ends where it began.
 - Looks, reveals, aiming, choosing the next spin and anything that was refused aren't changes, and Undo
   leaves them as they are.
-- A double click takes back two changes, but a key that's held down takes back one.
+- Every press counts, however quick, so a double click takes back two changes. A key that's held down
+  takes back only one.
 - A reveal, or abandoning, leaves nothing to take back. Whenever there's nothing, the button is disabled
   and the keys do nothing.
 
@@ -163,9 +164,10 @@ taps, loops and keys into the right changes, draws the yard that's marked, and s
   and the next spin are left alone.
 - **Games and trials.** Each yard is marked once, in order, against its own eyes, and its marking never
   changes. Games and trials end where they should, and their points, results and limits are as given.
-  Each yard has its number of scraps, each yard of a game and step of a trial is harder than the one
-  before, and a trial starts and moves as given. It never has more than two calm yards. It's only tested
-  that its winds are fresh, and that one, two and three whirls come about as often.
+  Each yard has its number of scraps, which in a game is fewer than the last. Each step of a trial has
+  fewer than the step below, or as many that show for less time. A trial starts and moves as given, and
+  never has too many calm yards. It's only tested that its winds are fresh, and that one, two and three
+  whirls come about as often.
 - **Bests.** Each best becomes the better of itself and the new result or limit, and is left alone by the
   other way of playing. A trial joins the history only once its last yard is marked, and not if it's there
   already. Only the oldest is dropped to make room, and a game leaves the history as it was.
@@ -198,6 +200,7 @@ taps, loops and keys into the right changes, draws the yard that's marked, and s
   screens, and measure the controls on 30 upright phones and on screens of other shapes. A look begins
   with the whole yard in sight in windows of 24 shapes, and a double click on a game's button, other than
   Undo, costs no more than one click.
+- If the browser won't copy a challenge, the page shows its link. test/refused_copy.mjs makes it refuse.
 - After Back, the yard that you watch is the one that's named, marked and revealed. test/back.mjs
   compares pages that Chromium has restored with new ones.
 - Everything is drawn again after the browser resets its graphics. test/graphics_reset.mjs imitates a
@@ -225,10 +228,21 @@ taps, loops and keys into the right changes, draws the yard that's marked, and s
 
 ## The code
 
-In site/src, rules/ has the wind, the dealing and the scoring, with no vars or views. paint/ draws on
-the canvas, state/ has the vars, and views/ has the markup. A trial is a `Game` that has steps, so the
-two share their pins, looks, marking and saving. What can be undone is kept beside the `Game`, in a
-`Takebacks`, and is never saved.
+The code is in site/src, in four folders.
+
+- rules/ has the wind, the dealing and the scoring, with no vars or views, and that's where the proofs
+  are. A trial is a `Game` that has steps, so the two share their pins, looks, marking and saving. What
+  can be undone is kept beside the `Game`, in a `Takebacks`, and is never saved.
+- state/ has the vars. Start at play.stet, which has the game and its moves. unsaved.stet says when the
+  page forgets everything else, and scene.stet says what's drawn over what. Read second_press.stet before
+  you add a button, since it says which guard against a second press one needs.
+- paint/ draws on the canvas.
+- views/ has the markup, with each view's styles beside it. The page's layout is in site/src/app.css,
+  and site/style.css has the colors and the classes that views share.
+
+Tests lie beside what they test, and layout.tests, trial.tests and undo.tests cover subjects that span the
+page. They share the games in rules/samples.tests and the steps in helpers.tests. The scripts in test/
+drive Chromium for what a page test can't do.
 
 It uses Stet's look, icons, dialog, tooltips and shortcuts. It leaves toasts, which float over the page,
 since a phone's screen has no corner where one wouldn't hide a control. It leaves extra/gestures, which is
